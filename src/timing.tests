@@ -1,0 +1,43 @@
+import ./by_hand { branch, cartridge }
+
+const pace = Pace { period: 14, gap: 7 }
+
+fn is_accepted(sound: [Op], drawing: [Op]) -> Bool {
+  _ = check(cartridge(sound, drawing), pace) catch _ { return false }
+  true
+}
+
+test "branches are accepted only if their arms are equally long" {
+  padding = each(u8(0), u8(1), u8(2))
+  expect is_accepted(branch(0, padding), [:wait(4)]) == (padding == 1)
+  expect is_accepted([:wait(4)], branch(24, padding)) == (padding == 1)
+}
+
+test "a loop or a gap that's a cycle out is refused" {
+  more = each(u8(3), u8(5))
+  expect not is_accepted([:wait(more)], [:wait(4)])
+  expect not is_accepted([:wait(4)], [:wait(more)])
+}
+
+test "the drawing can't touch a voice or the speaker" {
+  expect is_accepted([:wait(4)], [:set(24, 1), :wait(2)])
+  op: Op =
+    each(:set(23, 1), :bump(0, 1), :add(0, 24), :count(0, 0), :load(0, 24, 0), :speaker(true))
+  expect not is_accepted([:wait(4)], [op, :wait(u8(4 - op.cycles()))])
+}
+
+test "the sound loop can't read what the drawing writes" {
+  expect is_accepted([:add(0, 23), :wait(2)], [:wait(4)])
+  expect not is_accepted([:add(0, 24), :wait(2)], [:wait(4)])
+}
+
+test "code that never swaps, or leaves the cartridge, is refused" {
+  distance = each(i16(-3), i16(-500), i16(500))
+  expect not is_accepted([:wait(4)], [:jump(distance), :wait(2)])
+  expect not is_accepted([:jump(distance), :wait(2)], [:wait(4)])
+  expect check([], pace) fails Fault { address: 0 }
+}
+
+test "a fault has the address of the instruction that arrives at the wrong time" {
+  expect check(cartridge([:wait(3)], [:wait(4)]), pace) fails Fault { address: 70 }
+}
