@@ -1,0 +1,93 @@
+// Runs a cartridge that has passed the timing check, a pass of its sound loop at a time.
+import ./cpu { Cpu, Signal }
+import ./isa { Op }
+import ./timing { Chart, Pace, first_drawing_register }
+
+pub type Computer { rom: List<u8>, pub readonly chart: Chart, pub readonly cpu: Cpu }
+  // Between passes, the sound loop is at its start, and the drawing is between two pieces.
+  claim @chart.is_right()
+    and @cpu.pc == @chart.loop_start
+    and @chart.place_at(@cpu.link) == :drawing(0)
+
+pub fn Computer.new(take rom: List<u8>, pace: Pace) -> Computer {
+  claim if succeeds { result.chart.pace == pace and result.cpu.cycles == 0 }
+
+  Computer { chart: timing.check(rom, pace), cpu: cpu.power_on(rom), rom }
+}
+
+inline fn op_at(chart: Chart, address: Int) -> Op {
+  (chart.cells[address] else panic("the timing check charts every instruction that can run")).op
+}
+
+spec fn same_voices(a: Cpu, b: Cpu) -> Bool {
+  every i in 0..first_drawing_register { a.registers[i] == b.registers[i] }
+}
+
+spec fn speaker_signals(signals: [Signal]) -> [Signal] {
+  signals.filter(signal => signal.effect is :speaker(_))
+}
+
+// Runs one piece of drawing.
+fn run_gap(edit processor: Cpu, chart: Chart, rom: [u8], edit signals: List<Signal>) {
+  proved require chart.is_right() and chart.place_at(processor.pc) == :drawing(0)
+
+  claim terminates
+  claim processor.cycles == old processor.cycles + chart.pace.gap
+  claim processor.pc == old processor.link and chart.place_at(processor.link) == :drawing(0)
+
+  // Whatever is drawn, the voices and the speaker are left alone.
+  claim same_voices(processor, old processor)
+  claim speaker_signals(signals) == speaker_signals(old signals)
+
+  spec end = processor.cycles + chart.pace.gap
+  loop {
+    invariant chart.place_at(processor.pc) == :drawing(processor.cycles - old processor.cycles)
+    invariant processor.link == old processor.link and same_voices(processor, old processor)
+    invariant speaker_signals(signals) == speaker_signals(old signals)
+    decreases end - processor.cycles
+
+    op = op_at(chart, processor.pc)
+    prove chart.is_right_at(processor.pc)
+    processor.execute(op, rom, edit signals)
+    if op is :swap(_) { return }
+  }
+}
+
+// Runs until the sound loop is next at its start. It doesn't look at the clock to decide that.
+pub fn Computer.run_pass(edit self, edit signals: List<Signal>) {
+  // Every path through the sound loop takes exactly the same number of cycles.
+  claim @cpu.cycles == old @cpu.cycles + @chart.pace.period
+  claim @chart == old @chart
+  claim terminates
+
+  spec end = @cpu.cycles + @chart.pace.period
+  loop {
+    invariant @chart.place_at(@cpu.pc) == :sound(@cpu.cycles - old @cpu.cycles)
+    invariant @chart.place_at(@cpu.link) == :drawing(0)
+    decreases end - @cpu.cycles
+
+    op = op_at(@chart, @cpu.pc)
+    prove @chart.is_right_at(@cpu.pc)
+    @cpu.execute(op, @rom, edit signals)
+    if op is :swap(_) { run_gap(edit @cpu, @chart, @rom, edit signals) }
+    if @cpu.pc == @chart.loop_start { return }
+  }
+}
+
+// What an instruction of the sound loop does can't depend on where the drawing has got to.
+pub fn sound_ignores_drawing(a: Cpu, b: Cpu, op: Op, rom: [u8]) -> ProofOnly<Bool> {
+  proved require timing.may_sound(op) and op is not :swap(_)
+  proved require a.pc == b.pc and a.cycles == b.cycles and same_voices(a, b)
+  claim result
+
+  var first = copy a, second = copy b
+  var first_signals = List<Signal>(), second_signals = List<Signal>()
+  first.execute(op, rom, edit first_signals)
+  second.execute(op, rom, edit second_signals)
+  proof_only(
+    first.pc == second.pc
+      and first.cycles == second.cycles
+      and same_voices(first, second)
+      and first_signals == second_signals
+  )
+}

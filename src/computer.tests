@@ -1,0 +1,31 @@
+import ./by_hand { branch, cartridge }
+
+test "passes take equally long, whichever way their branches go" {
+  // Register 1 goes between 32,768 and 0, so the sound's branch is taken on every other pass.
+  sound: List<Op> = [
+    :bump(1, 0x8000),
+    :below(0, 1, 7),
+    :speaker(false),
+    :wait(0),
+    :jump(4),
+    :speaker(true),
+    :wait(1),
+  ]
+
+  drawing = branch(24, 1) + [Op.done(9)]
+  var computer = Computer(cartridge(sound, drawing), Pace { period: 18, gap: 8 })
+  var signals = List<Signal>()
+  for pass in 1..=3 {
+    computer.run_pass(edit signals)
+    expect computer.cpu.cycles == 18 * pass
+  }
+
+  expect signals.map(signal => signal.cycle) == [6, 16, 23, 34, 42, 52]
+}
+
+test "a cartridge that wouldn't keep time isn't run" {
+  expect Computer(cartridge(branch(0, 2), [:wait(4)]), Pace {
+    period: 14,
+    gap: 7,
+  }) fails timing.Fault { .. }
+}
