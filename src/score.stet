@@ -1,0 +1,70 @@
+// Turns a voice's notes into the numbers that the sound loop reads.
+//
+// A voice has a 16-bit counter, which goes up by a step in each pass. It has the speaker on while
+// the counter is below a width, so the step sets its pitch, and the width its tone.
+import ./isa { clock_hz }
+import ./source { Mistake }
+import ./tune { Note, Tempo, Voice }
+
+const counter_range = 65_536
+const max_passes = 65_535
+
+// A note stops one of these parts of a step early, so that it's heard apart from the next.
+const parts_per_step = 8
+
+// A note, as it's played from the pass `start` up to the pass `end`.
+pub data Cue { note: Note, start: Int, end: Int, step: u16, width: u16 }
+
+pub data Tone { step: u16, width: u16, passes: u16 }
+
+// Counting from the start of the tune keeps the voices together, since no rounding adds up.
+fn pass_at(parts: Int, tempo: Tempo, period: u16) -> Int {
+  parts * 60 * clock_hz / (tempo * tune.steps_per_beat * parts_per_step * period)
+}
+
+// The pitch of a voice whose counter goes up by `step`.
+pub fn hz_of(step: u16, period: u16) -> F64 {
+  F64(Int(step) * clock_hz) / F64(counter_range * Int(period))
+}
+
+// Returns none if a wave would be shorter than two passes, one on and one off.
+fn nearest_step(hz: F64, period: u16) -> u16? {
+  u16(try (hz / hz_of(1, period)).round().to_int(1, counter_range / 2))
+}
+
+pub fn cues(voice: Voice, tempo: Tempo, period: u16) -> List<Cue> {
+  voice.notes.map(note => {
+    step = nearest_step(note.hz(), period) else fail Mistake {
+      line: note.line,
+      message: "{note.name} is too high for a loop of {period} cycles. Try fewer voices or a shorter gap",
+    }
+
+    Cue {
+      note,
+      start: pass_at(note.start * parts_per_step, tempo, period),
+      end: pass_at(note.end * parts_per_step - 1, tempo, period),
+      step,
+      // The counter could step right over a narrower pulse, and a wave would go missing.
+      width: max(u16(counter_range * voice.pulse / 100), step),
+    }
+  })
+}
+
+fn add_tones(edit all: List<Tone>, step: u16, width: u16, passes: Int) {
+  for played in 0..passes by max_passes {
+    all.push(Tone { step, width, passes: u16(min(passes - played, max_passes)) })
+  }
+}
+
+// The cues and the rests between them. The last tone is a rest, to be repeated for ever.
+pub fn tones(voice_cues: [Cue]) -> List<Tone> {
+  var all = List<Tone>(), now = 0
+  for cue in voice_cues {
+    add_tones(edit all, 0, 0, cue.start - now)
+    add_tones(edit all, cue.step, cue.width, cue.end - cue.start)
+    now = cue.end
+  }
+
+  add_tones(edit all, 0, 0, max_passes)
+  all
+}
