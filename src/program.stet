@@ -1,0 +1,54 @@
+// Builds a cartridge: its header, the voices' tones, the sound loop, and then the drawing.
+import ./block
+import ./computer { Computer }
+import ./cpu
+import ./isa { Op }
+import ./score { Cue }
+import ./sound_loop { Gap }
+import ./timing { Pace }
+import ./tune { Tune }
+
+pub const rom_limit = 65_536
+
+pub data TooLarge {}
+
+// `cues` has a list for each voice, and `frames` is how long the program takes to play.
+pub data Program { rom: List<u8>, pace: Pace, cues: List<List<Cue>>, frames: Int }
+
+fn ensure_room(rom: [u8], more: Int) {
+  if rom.size + more > rom_limit { fail TooLarge {} }
+}
+
+// Drawing code that passes every gap from now on.
+fn idle(gap: Gap) -> List<u8> {
+  padding = block.padding(gap - Op.swap(0).cycles()).bytes
+  padding + Op.swap(i16(-(padding.size + Op.swap(0).size()))).bytes()
+}
+
+pub fn build(song: Tune, gap: Gap) -> Program {
+  pace = sound_loop.pace(song.voices.size, gap)
+  cues = song.voices.map(voice => score.cues(voice, song.tempo, pace.period))
+
+  var rom = List.filled(cpu.header_size, u8(0)), registers = [u16(0); isa.register_count]
+  for voice, voice_cues in cues {
+    tones = score.tones(voice_cues)
+    ensure_room(rom, tones.size * sound_loop.tone_size)
+    sound_loop.add_voice(edit rom, edit registers, voice, tones)
+  }
+
+  sound_start = rom.size
+  rom.extend(sound_loop.code(song.voices.size))
+  drawing_start = rom.size
+  rom.extend(idle(gap))
+  ensure_room(rom, 0)
+
+  rom[..cpu.header_size].copy_from(cpu.header(u16(sound_start), u16(drawing_start), registers))
+  Program { rom, pace, cues, frames: song.frames() }
+}
+
+// Every program is checked here before it runs, so a slip in the padding can't sour a note.
+pub fn Program.power_on(self) -> Computer {
+  Computer(@rom, @pace) catch fault {
+    panic("the code that was built at {fault.address} doesn't keep time")
+  }
+}

@@ -1,0 +1,63 @@
+import ./cpu { Signal }
+
+fn signals_of(built: Program, passes: Int) -> List<Signal> {
+  var running = built.power_on(), signals = List<Signal>()
+  for _ in 0..passes { running.run_pass(edit signals) }
+  signals
+}
+
+table Step | word: Str {
+  low      | "A2"
+  middle   | "C#5"
+  high     | "C7"
+  hold     | "-"
+  rest     | "."
+}
+
+type Part { pulse: tune.Pulse, steps: [Step; 4] }
+type Band = List<Part> where 1 <= it.size <= 4
+
+fn quick_tune(parts: Band) -> Tune {
+  var text = "tempo 1000\n"
+  for index, part in parts {
+    text.add(
+      "voice v{index} {part.pulse}\nv{index} {part.steps.map(step => step.word).join(" ")}\n"
+    )
+  }
+
+  tune.parse(text)
+}
+
+test "the speaker follows a plain model of the voices, to the cycle" (parts: Band, gap: Gap) {
+  built = build(quick_tune(parts), gap)
+  passes = 5 * 72_000 / Int(built.pace.period)
+  var expected = List<Signal>(), counters = [0; 4]
+  for pass in 0..passes {
+    for voice, cues in built.cues {
+      var is_on = false
+      if cues.first_where(cue => cue.start <= pass < cue.end) is some(cue) {
+        counters[voice] = (counters[voice] + cue.step) % 65_536
+        is_on = counters[voice] < cue.width
+      }
+
+      expected.push(Signal {
+        cycle: (pass * parts.size + voice) * (25 + gap) + 6,
+        effect: :speaker(is_on),
+      })
+    }
+  }
+
+  expect signals_of(built, passes) == expected
+}
+
+test "a voice stays silent after its last note" {
+  signals = signals_of(build(tune.parse("tempo 1000\nvoice v 50\nv A4"), 16), 140_000)
+  expect signals[1600..].all(signal => signal.effect == :speaker(false))
+}
+
+test "a tune that doesn't fit in a cartridge is refused" {
+  // The header has 68 bytes, a note and its rest 16, the loop 47, and the idle drawing 5.
+  expect build(tune.parse("voice v 50\nv" + " A4".repeat(4088)), 39).rom.size
+    == 68 + 16 * 4088 + 47 + 5
+  expect build(tune.parse("voice v 50\nv" + " A4".repeat(each(4089, 5000))), 39) fails TooLarge {}
+}
