@@ -4,6 +4,7 @@ import io
 import system
 import ./performance
 import ./program { Program }
+import ./report
 import ./sound_loop { Gap }
 import ./source { Mistake }
 import ./speaker
@@ -46,10 +47,14 @@ fn run(options: Options) {
   folder = options.out.path()
   io.make_folders(folder)
   io.save("{folder}/program.bin", built.rom)
+  var outcome = performance.Outcome {}
   io.save_with("{folder}/sound.wav", add => {
     add(wav.header(speaker.samples_per_second, u32(built.frames * speaker.samples_per_frame)))
-    performance.play(built, samples => add(wav.data(samples)))
+    outcome = performance.play(built, samples => add(wav.data(samples)))
   })
+
+  io.save("{folder}/report.txt", report.full(built, outcome))
+  io.write_stdout(report.summary(built, outcome))
 }
 
 fn main() -> u8 {

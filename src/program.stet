@@ -13,7 +13,7 @@ pub const rom_limit = 65_536
 pub data TooLarge {}
 
 // `cues` has a list for each voice, and `frames` is how long the program takes to play.
-pub data Program { rom: List<u8>, pace: Pace, cues: List<List<Cue>>, frames: Int }
+pub data Program { song: Tune, rom: List<u8>, pace: Pace, cues: List<List<Cue>>, frames: Int }
 
 fn ensure_room(rom: [u8], more: Int) {
   if rom.size + more > rom_limit { fail TooLarge {} }
@@ -43,7 +43,7 @@ pub fn build(song: Tune, gap: Gap) -> Program {
   ensure_room(rom, 0)
 
   rom[..cpu.header_size].copy_from(cpu.header(u16(sound_start), u16(drawing_start), registers))
-  Program { rom, pace, cues, frames: song.frames() }
+  Program { song, rom, pace, cues, frames: song.frames() }
 }
 
 // Every program is checked here before it runs, so a slip in the padding can't sour a note.

@@ -1,0 +1,25 @@
+import ./tune { Note }
+
+fn cue(start: Int, end: Int) -> Cue {
+  Cue {
+    note: Note { name: "A4", key: 0, start: 0, end: 1, line: 1 },
+    start,
+    end,
+    step: 1,
+    width: 1,
+  }
+}
+
+test "it measures what each voice really played, whatever it was meant to" {
+  var meter = Meter([[cue(0, 500), cue(500, 1000)], [cue(0, 1000), cue(1000, 1015)]], 200)
+  for pass in 0..1100 {
+    // The first note starts partway through a wave.
+    meter.hear(200 * pass + 6, if pass < 500 { (pass + 3) % 10 < 5 } else { pass % 48 < 5 })
+    meter.hear(200 * pass + 106, pass % 12 < 6)
+  }
+
+  expect meter.readings().map(voice => voice.map(reading => reading.hz()))
+    == [[2400.0, 500.0], [2000.0, none]]
+}
+
+expect cents(880.0, 440.0) == 1200.0 and cents(220.0, 440.0) == -1200.0

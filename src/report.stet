@@ -1,0 +1,75 @@
+// Puts what happened into words.
+import printf
+import unicode
+import ./isa { clock_hz, frames_per_second }
+import ./meter
+import ./performance { Outcome }
+import ./program { Program }
+import ./score { Cue }
+
+// `hz` is none if the note was too short to measure.
+data Heard { voice: Text, cue: Cue, hz: F64? }
+
+fn Heard.cents(self) -> F64? { meter.cents(try @hz, @cue.note.hz()) }
+
+fn notes_heard(built: Program, outcome: Outcome) -> List<Heard> {
+  var heard = List<Heard>()
+  for voice, cues in built.cues {
+    name = printf.replace_control_chars(built.song.voices[voice].name)
+    for index, cue in cues {
+      heard.push(Heard { voice: name, cue, hz: outcome.readings[voice][index].hz() })
+    }
+  }
+
+  heard
+}
+
+fn signed(cents: F64) -> Text {
+  "{if cents < 0.0 { "-" } else { "+" }}{cents.abs().to_fixed(1)}"
+}
+
+fn loop_summary(built: Program) -> Text {
+  seconds = (F64(built.frames) / F64(frames_per_second)).to_fixed(2)
+  rate = (clock_hz / Int(built.pace.period)).with_commas()
+  "Program  {built.rom.size.with_commas()} bytes, run for {built.frames.with_noun("frame", "frames")} ({seconds} s)\n"
+    + "Loop     {built.pace.period} cycles on every path ({rate} Hz), with {built.cues.size} x {built.pace.gap} for drawing\n"
+}
+
+fn pitch_summary(heard: [Heard]) -> Text {
+  measured = heard.filter_map(note => note.cents().map(cents => (note, cents)))
+  var text = "Pitch    {measured.size.with_noun("note", "notes")} measured"
+  if measured.size < heard.size {
+    text.add(", {heard.size - measured.size} too short to measure")
+  }
+
+  if measured.max_by(((_, cents)) => cents.abs()) is some((worst, cents)) {
+    text.add(", the worst {signed(cents)} cents ({worst.cue.note.name} in {worst.voice})")
+  }
+
+  text + "\n"
+}
+
+fn pitch_table(heard: [Heard]) -> Text {
+  var rows: List<List<Text>> = [["voice", "step", "note", "wanted Hz", "measured Hz", "cents"]]
+  for each in heard {
+    note = each.cue.note
+    rows.push([
+      each.voice,
+      "{note.start}",
+      note.name,
+      note.hz().to_fixed(2),
+      each.hz.map(hz => hz.to_fixed(2)) else "too short",
+      each.cents().map(cents => signed(cents)) else "-",
+    ])
+  }
+
+  unicode.format_table(rows, [:left, :right, :left, :right, :right, :right])
+}
+
+pub fn summary(built: Program, outcome: Outcome) -> Text {
+  loop_summary(built) + pitch_summary(notes_heard(built, outcome))
+}
+
+pub fn full(built: Program, outcome: Outcome) -> Text {
+  summary(built, outcome) + "\n" + pitch_table(notes_heard(built, outcome))
+}
