@@ -7,6 +7,9 @@ pub const frames_per_second = 50
 pub const cycles_per_frame = clock_hz / frames_per_second
 pub const register_count = 32
 
+// The computer counts frames in 16 bits.
+pub const last_frame = 65_535
+
 pub type Register = u8 where it < register_count
 
 // How far to jump, counted from the end of the instruction, so that code can go at any address.

@@ -1,12 +1,9 @@
 // Reads a tune. README.md describes the format.
-import ./isa
+import ./isa { last_frame }
 import ./source { Line, Mistake }
 
 pub const max_voices = 4
 pub const steps_per_beat = 4
-
-// The computer counts frames in 16 bits.
-const last_frame = 65_535
 
 // In beats a minute.
 pub type Tempo = Int where 1 <= it <= 1000

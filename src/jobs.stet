@@ -1,0 +1,117 @@
+// Reads a list of drawing jobs. README.md describes the format.
+import ./isa { Ink }
+import ./screen
+import ./source { Line }
+
+pub type X = Int where 0 <= it < screen.width
+pub type Y = Int where 0 <= it < screen.height
+pub data Point { x: X, y: Y }
+
+// Both corners are inside it.
+pub data Area { left: X, top: Y, right: X, bottom: Y } where left <= right and top <= bottom
+
+// A sprite's rows are the size of its area. `paper` is for its dots, which it skips if that's none.
+pub type Shape =
+  | box(Ink, Area)
+  | line(Ink, Point, Point)
+  | sprite(ink: Ink, paper: Ink?, area: Area, rows: Frozen<Bitmap>)
+
+pub type Bitmap = List<List<Bool>>
+
+// It may begin once the frame `from` has been shown, and should be finished in the frame
+// `deadline`.
+pub data Job { name: Text, line: Int, from: u16, deadline: u16, shape: Shape } where from < deadline
+
+pub fn Area.width(self) -> Int { @right - @left + 1 }
+pub fn Area.height(self) -> Int { @bottom - @top + 1 }
+
+fn read_ink(line: Line, word: Str) -> Ink {
+  Ink.from_name(word) else fail line.mistake("the ink must be dark, light or flip, not '{word}'")
+}
+
+fn read_point(line: Line, x: Str, y: Str) -> Point {
+  Point {
+    x: line.read_number(x, "x", 0, screen.width - 1),
+    y: line.read_number(y, "y", 0, screen.height - 1),
+  }
+}
+
+fn area_from(line: Line, corner: Point, width: Int, height: Int) -> Area {
+  if width > screen.width - corner.x or height > screen.height - corner.y {
+    fail line.mistake("the shape runs off the screen, which is {screen.width} by {screen.height}")
+  }
+
+  Area { left: corner.x, top: corner.y, right: corner.x + width - 1, bottom: corner.y + height - 1 }
+}
+
+type Bitmaps = Map<Text, Frozen<Bitmap>>
+
+fn place_sprite(
+  line: Line,
+  bitmaps: Bitmaps,
+  name: Str,
+  corner: Point,
+  ink: Ink,
+  paper: Ink?,
+) -> Shape {
+  rows =
+    bitmaps.get(name) else fail line.mistake("there's no bitmap named '{name}' above this line")
+  :sprite(ink, paper, area_from(line, corner, rows[0].size, rows.size), rows)
+}
+
+fn read_shape(line: Line, words: [Str], bitmaps: Bitmaps) -> Shape {
+  match words {
+    ["box", ink, x, y, w, h] => {
+      width = line.read_number(w, "the width", 1, screen.width)
+      height = line.read_number(h, "the height", 1, screen.height)
+      :box(read_ink(line, ink), area_from(line, read_point(line, x, y), width, height))
+    }
+    ["line", ink, x, y, to_x, to_y] =>
+      :line(read_ink(line, ink), read_point(line, x, y), read_point(line, to_x, to_y))
+    ["sprite", ink, name, x, y] =>
+      place_sprite(line, bitmaps, name, read_point(line, x, y), read_ink(line, ink), none)
+    ["stamp", name, x, y] =>
+      place_sprite(line, bitmaps, name, read_point(line, x, y), :dark, :light)
+    else => fail line.mistake(
+      "expected 'box INK X Y W H', 'line INK X Y X Y', 'sprite INK BITMAP X Y' or 'stamp BITMAP X Y'"
+    )
+  }
+}
+
+fn read_job(line: Line, bitmaps: Bitmaps) -> Job {
+  ["job", name, "from", first, "by", last, ..] = line.words
+    else fail line.mistake("expected 'job NAME from FRAME by FRAME SHAPE' or 'bitmap NAME'")
+  from = line.read_number(first, "the first frame", 0, isa.last_frame - 1)
+  deadline = line.read_number(last, "the deadline", from + 1, isa.last_frame)
+  shape = read_shape(line, line.words[6..], bitmaps)
+  Job { name, line: line.number, from: u16(from), deadline: u16(deadline), shape }
+}
+
+fn is_row(line: Line) -> Bool { line.words is [word] and word.bytes.all(c => c is '#' | '.') }
+
+fn read_bitmap(heading: Line, rows: [Line]) -> Bitmap {
+  first = rows.first() else fail heading.mistake("expected rows of '#' and '.' below this line")
+  if rows.first_where(row => row.words[0].size != first.words[0].size) is some(ragged) {
+    fail ragged.mistake("a bitmap's rows must all be equally long")
+  }
+
+  rows.map(row => row.words[0].bytes.map(c => c == '#'))
+}
+
+pub fn parse(text: Str) -> List<Job> {
+  lines = source.lines(text)
+  var found = List<Job>(), bitmaps: Bitmaps = Map(), at = 0
+  while lines.get(at) is some(line) {
+    at += 1
+    if line.words is ["bitmap", name] {
+      if bitmaps.has(name) { fail line.mistake("there's already a bitmap named '{name}'") }
+      height = lines[at..].find_where(row => not is_row(row)) else (lines.size - at)
+      bitmaps[name] = Frozen.of(read_bitmap(line, lines[at..at + height]))
+      at += height
+    } else {
+      found.push(read_job(line, bitmaps))
+    }
+  }
+
+  found
+}
