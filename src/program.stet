@@ -1,12 +1,12 @@
 // Builds a cartridge: its header, the voices' tones, the sound loop, and then the drawing.
-import ./block
 import ./computer { Computer }
 import ./cpu
-import ./isa { Op }
+import ./isa
 import ./score { Cue }
 import ./sound_loop { Gap }
 import ./timing { Pace }
 import ./tune { Tune }
+import ./weaver
 
 pub const rom_limit = 65_536
 
@@ -17,12 +17,6 @@ pub data Program { song: Tune, rom: List<u8>, pace: Pace, cues: List<List<Cue>>,
 
 fn ensure_room(rom: [u8], more: Int) {
   if rom.size + more > rom_limit { fail TooLarge {} }
-}
-
-// Drawing code that passes every gap from now on.
-fn idle(gap: Gap) -> List<u8> {
-  padding = block.padding(gap - Op.swap(0).cycles()).bytes
-  padding + Op.swap(i16(-(padding.size + Op.swap(0).size()))).bytes()
 }
 
 pub fn build(song: Tune, gap: Gap) -> Program {
@@ -39,7 +33,7 @@ pub fn build(song: Tune, gap: Gap) -> Program {
   sound_start = rom.size
   rom.extend(sound_loop.code(song.voices.size))
   drawing_start = rom.size
-  rom.extend(idle(gap))
+  rom.extend(weaver.idle(gap))
   ensure_room(rom, 0)
 
   rom[..cpu.header_size].copy_from(cpu.header(u16(sound_start), u16(drawing_start), registers))
