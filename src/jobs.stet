@@ -25,6 +25,23 @@ pub data Job { name: Text, line: Int, from: u16, deadline: u16, shape: Shape } w
 pub fn Area.width(self) -> Int { @right - @left + 1 }
 pub fn Area.height(self) -> Int { @bottom - @top + 1 }
 
+pub fn Area.overlaps(self, other: Area) -> Bool {
+  @left <= other.right and other.left <= @right and @top <= other.bottom and other.top <= @bottom
+}
+
+// The smallest area that holds the shape.
+pub fn Shape.area(self) -> Area {
+  match self {
+    :box(_, area) | :sprite(_, _, area, _) => area
+    :line(_, a, b) => Area {
+      left: min(a.x, b.x),
+      top: min(a.y, b.y),
+      right: max(a.x, b.x),
+      bottom: max(a.y, b.y),
+    }
+  }
+}
+
 fn read_ink(line: Line, word: Str) -> Ink {
   Ink.from_name(word) else fail line.mistake("the ink must be dark, light or flip, not '{word}'")
 }
