@@ -32,7 +32,7 @@ fn refusal(file: cli.File, mistake: Mistake) -> Refusal {
 
 fn build(options: Options) -> Program {
   text = io.read_text(options.tune_file.path())
-  program.build(tune.parse(text), options.gap) catch e {
+  program.build(tune.parse(text), [], options.gap) catch e {
     fail match e {
       Mistake(mistake) => refusal(options.tune_file, mistake)
       program.TooLarge(_) => Refusal {
@@ -50,7 +50,7 @@ fn run(options: Options) {
   var outcome = performance.Outcome {}
   io.save_with("{folder}/sound.wav", add => {
     add(wav.header(speaker.samples_per_second, u32(built.frames * speaker.samples_per_frame)))
-    outcome = performance.play(built, samples => add(wav.data(samples)))
+    outcome = performance.play(built, (_, samples) => add(wav.data(samples)))
   })
 
   io.save("{folder}/report.txt", report.full(built, outcome))

@@ -16,7 +16,7 @@ fn refused(message: Str) -> CommandResult {
 test "a tune becomes a cartridge and a sound" with scenarios {
   with_tool(() => {
     expect run_command("tune --out o").exit_code == 0
-    expect saved("o/program.bin") == program.build(tune.parse(short_tune), 39).rom
+    expect saved("o/program.bin") == program.build(tune.parse(short_tune), [], 39).rom
     expect saved("o/sound.wav").size == 44 + 2 * 3 * 960
   })
 }

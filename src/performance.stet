@@ -1,18 +1,23 @@
-// Runs a program from start to end, with the speaker and the pitch meter attached.
+// Runs a program from start to end, with the speaker, the pitch meter and the screen attached.
 import ./cpu { Signal }
 import ./isa { cycles_per_frame }
 import ./meter { Meter, Reading }
 import ./program { Program }
+import ./screen { Screen }
 import ./speaker { Speaker }
 
-// `readings` has an item for each of the program's cues.
-pub data Outcome { readings: List<List<Reading>> = [] }
+pub data Outcome {
+  readings: List<List<Reading>> = [],  // For each of the program's cues
+  finishes: List<Size> = [],           // The cycle at which each job was done
+}
 
-// Passes each frame's samples to `listen`.
-pub fn play<E>(built: Program, listen: fn([i16]) fails E) -> Outcome {
-  var computer = built.power_on(), signals = List<Signal>(), cone = Speaker()
-  var pitch_meter = Meter(built.cues, built.pace.period)
+// Passes on each frame, with the samples that are heard while it's shown.
+pub fn play<E>(built: Program, present: fn(Screen, [i16]) fails E) -> Outcome {
+  var computer = built.power_on(), signals = List<Signal>()
+  var cone = Speaker(), pitch_meter = Meter(built.cues, built.pace.period), canvas = Screen {}
+  var finishes: List<Size?> = List.filled(built.job_list.size, none)
   for frame in 0..built.frames {
+    shown = canvas
     start = frame * cycles_per_frame
     end = start + cycles_per_frame
     while computer.cpu.cycles < end { computer.run_pass(edit signals) }
@@ -20,15 +25,22 @@ pub fn play<E>(built: Program, listen: fn([i16]) fails E) -> Outcome {
     // The last pass may have run on into the next frame, which gets the rest of its signals.
     due = signals.partition_point(signal => signal.cycle <= end)
     for signal in signals[..due] {
-      if signal.effect is :speaker(is_on) {
-        cone.set(signal.cycle - start, is_on)
-        pitch_meter.hear(signal.cycle, is_on)
+      match signal.effect {
+        :speaker(is_on) => {
+          cone.set(signal.cycle - start, is_on)
+          pitch_meter.hear(signal.cycle, is_on)
+        }
+        :paint(ink, pixel) => canvas.paint(ink, pixel)
+        :done(job) => finishes[job] = signal.cycle
       }
     }
 
     signals.remove_range(0, due)
-    listen(cone.end_frame())
+    present(shown, cone.end_frame())
   }
 
-  Outcome { readings: pitch_meter.readings() }
+  Outcome {
+    readings: pitch_meter.readings(),
+    finishes: finishes.map(finish => finish else panic("the run is long enough for every job")),
+  }
 }

@@ -29,7 +29,7 @@ fn quick_tune(parts: Band) -> Tune {
 }
 
 test "the speaker follows a plain model of the voices, to the cycle" (parts: Band, gap: Gap) {
-  built = build(quick_tune(parts), gap)
+  built = build(quick_tune(parts), [], gap)
   passes = 5 * 72_000 / Int(built.pace.period)
   var expected = List<Signal>(), counters = [0; 4]
   for pass in 0..passes {
@@ -51,13 +51,29 @@ test "the speaker follows a plain model of the voices, to the cycle" (parts: Ban
 }
 
 test "a voice stays silent after its last note" {
-  signals = signals_of(build(tune.parse("tempo 1000\nvoice v 50\nv A4"), 16), 140_000)
+  signals = signals_of(build(tune.parse("tempo 1000\nvoice v 50\nv A4"), [], 16), 140_000)
   expect signals[1600..].all(signal => signal.effect == :speaker(false))
 }
 
 test "a tune that doesn't fit in a cartridge is refused" {
   // The header has 68 bytes, a note and its rest 16, the loop 47, and the idle drawing 5.
-  expect build(tune.parse("voice v 50\nv" + " A4".repeat(4088)), 39).rom.size
+  expect build(tune.parse("voice v 50\nv" + " A4".repeat(4088)), [], 39).rom.size
     == 68 + 16 * 4088 + 47 + 5
-  expect build(tune.parse("voice v 50\nv" + " A4".repeat(each(4089, 5000))), 39) fails TooLarge {}
+  expect build(
+    tune.parse("voice v 50\nv" + " A4".repeat(each(4089, 5000))),
+    [],
+    39,
+  ) fails TooLarge {}
+}
+
+test "jobs that don't fit in a cartridge are refused" {
+  too_many = jobs.parse("job j from 0 by 1 box dark 0 0 1 1\n".repeat(3000))
+  expect build(tune.parse("voice v 50"), too_many, 39) fails TooLarge {}
+}
+
+test "a bitmap is stored once" {
+  job_list = jobs.parse("bitmap b\n#.\n.#\n" + "job j from 0 by 1 stamp b 0 0\n".repeat(3))
+  var rom = List<u8>()
+  _ = compile_jobs(edit rom, job_list, 39)
+  expect rom == [0, 0x80, 0, 0x40]
 }
