@@ -2,6 +2,7 @@
 import cli
 import io
 import system
+import ./jobs { Job }
 import ./performance
 import ./program { Program }
 import ./report
@@ -11,15 +12,16 @@ import ./speaker
 import ./tune
 import ./wav
 
-// Builds a program that plays a tune on a one-bit speaker, and runs it.
+// Builds a program that plays a tune on a one-bit speaker while it draws, and runs it.
 data Options {
-  tune_file: cli.File,  // the tune to play
-  out: cli.File,        // the folder to write to
-  gap: Gap = 39,        // the cycles for drawing after each voice's update
+  tune_file: cli.File,   // the tune to play
+  jobs_file: cli.File?,  // what to draw meanwhile
+  out: cli.File,         // the folder to write to
+  gap: Gap = 39,         // the cycles for drawing after each voice's update
 }
 
 Options is cli.Cli {
-  tune_file as "TUNE", out as "-o --out FOLDER", gap as "--gap CYCLES"
+  tune_file as "TUNE", jobs_file as "JOBS", out as "-o --out FOLDER", gap as "--gap CYCLES"
 }
 
 // Something in the inputs that the user has to change.
@@ -30,9 +32,15 @@ fn refusal(file: cli.File, mistake: Mistake) -> Refusal {
   Refusal { message: "{file.text()}{line}: {mistake.message}" }
 }
 
+fn read_jobs(file: cli.File) -> List<Job> {
+  text = io.read_text(file.path())
+  jobs.parse(text) catch mistake { fail refusal(file, mistake) }
+}
+
 fn build(options: Options) -> Program {
   text = io.read_text(options.tune_file.path())
-  program.build(tune.parse(text), [], options.gap) catch e {
+  job_list = if options.jobs_file is some(file) { read_jobs(file) } else { List<Job>() }
+  program.build(tune.parse(text), job_list, options.gap) catch e {
     fail match e {
       Mistake(mistake) => refusal(options.tune_file, mistake)
       program.TooLarge(_) => Refusal {

@@ -28,6 +28,7 @@ test "the report has each note's measured pitch" with scenarios {
       Program  231 bytes, run for 15 frames (0.30 s)
       Loop     128 cycles on every path (37,500 Hz), with 2 x 39 for drawing
       Pitch    3 notes measured, 1 too short to measure, the worst -2.2 cents (A1 in bass)
+      Drawing  0 jobs, 0 late
 
       """
     expect run_command("tune -o o") == CommandResult { stdout: summary }
@@ -39,7 +40,44 @@ test "the report has each note's measured pitch" with scenarios {
       bass      0  A1        55.00        54.93   -2.2
       bass      2  C0        16.35    too short      -
 
+      job  line  from  by  done  cycles lacked
+
       """
+  })
+}
+
+test "each late job is reported with the cycles it lacked" with scenarios {
+  with_tool(() => {
+    write_file(
+      "jobs",
+      """
+        job wipe from 0 by 1 box dark 0 0 128 64
+        job dot from 1 by 2 box light 5 5 1 1
+        job tiny from 1 by 9 box light 6 6 1 1
+        job big from 3 by 4 box flip 0 0 128 64
+        job stuck from 4 by 5 box flip 0 0 128 16
+        """,
+    )
+
+    // A frame has 1,500 gaps of 39 cycles. A box takes one gap, and then 44 for each full row, and
+    // it's done 4 cycles into the last. So a whole screen lacks (64 * 44 - 1,500) * 39 + 4 cycles.
+    ran = run_command("tune jobs -o o")
+    expect ran.exit_code == 0
+    expect ran.stdout.lines()[3..] == [
+      "Drawing  5 jobs, 3 late",
+      "Late     wipe (line 1) lacked 51,328 cycles: due in frame 1, done in frame 2",
+      "Late     big (line 4) lacked 51,328 cycles: due in frame 4, done in frame 5",
+      "Late     stuck (line 5) lacked 20,323 cycles: due in frame 5, done in frame 6",
+    ]
+
+    expect saved("o/report.txt").utf8_lossy().lines().last_items(6) == [
+      "job    line  from  by  done  cycles lacked",
+      "wipe      1     0   1     2          51328",
+      "dot       2     1   2     2              -",
+      "tiny      3     1   9     2              -",
+      "big       4     3   4     5          51328",
+      "stuck     5     4   5     6          20323",
+    ]
   })
 }
 
@@ -52,6 +90,9 @@ test "a mistake in the inputs is named, and nothing is saved" with scenarios {
     write_file("bad", "voice v 50\nv" + " C4".repeat(4100))
     expect run_command("bad -o o")
       == refused("the program doesn't fit in a cartridge of 65536 bytes")
+    write_file("jobs", "\njob j from 0 by 1 stamp b 0 0")
+    expect run_command("tune jobs -o o")
+      == refused("jobs:2: there's no bitmap named 'b' above this line")
     expect read_file_bytes("o/program.bin") is none
   })
 }

@@ -1,7 +1,9 @@
 // Puts what happened into words.
 import printf
 import unicode
-import ./isa { clock_hz, frames_per_second }
+import ./isa { clock_hz, cycles_per_frame, frames_per_second }
+import ./jobs { Job }
+import ./lateness
 import ./meter
 import ./performance { Outcome }
 import ./program { Program }
@@ -66,10 +68,47 @@ fn pitch_table(heard: [Heard]) -> Text {
   unicode.format_table(rows, [:left, :right, :left, :right, :right, :right])
 }
 
+// `frame` is the first that was shown after the job was done. `lacked` is none if it was on time.
+data Drawn { job: Job, frame: Int, lacked: Int? }
+
+fn jobs_drawn(built: Program, outcome: Outcome) -> List<Drawn> {
+  List.filled_by(built.job_list.size, at => Drawn {
+    job: built.job_list[at],
+    frame: outcome.finishes[at].ceil_div(cycles_per_frame),
+    lacked: lateness.cycles_lacked(built.job_list[at].deadline, outcome.finishes[at], built.gap),
+  })
+}
+
+fn drawing_summary(drawn: [Drawn]) -> Text {
+  var text = "Drawing  {drawn.size.with_noun("job", "jobs")}, {drawn.count(each => each.lacked is not none)} late\n"
+  for each in drawn {
+    lacked = each.lacked else continue
+    text.add("Late     {printf.replace_control_chars(each.job.name)} (line {each.job.line})")
+    text.add(" lacked {lacked.with_commas()} {if lacked == 1 { "cycle" } else { "cycles" }}:")
+    text.add(" due in frame {each.job.deadline}, done in frame {each.frame}\n")
+  }
+
+  text
+}
+
+fn job_table(drawn: [Drawn]) -> Text {
+  var rows: List<List<Text>> = [["job", "line", "from", "by", "done", "cycles lacked"]]
+  for each in drawn {
+    job = each.job
+    lacked = each.lacked.map(cycles => "{cycles}") else "-"
+    rows.push([job.name, "{job.line}", "{job.from}", "{job.deadline}", "{each.frame}", lacked])
+  }
+
+  unicode.format_table(rows, [:left, :right, :right, :right, :right, :right])
+}
+
 pub fn summary(built: Program, outcome: Outcome) -> Text {
-  loop_summary(built) + pitch_summary(notes_heard(built, outcome))
+  loop_summary(built)
+    + pitch_summary(notes_heard(built, outcome))
+    + drawing_summary(jobs_drawn(built, outcome))
 }
 
 pub fn full(built: Program, outcome: Outcome) -> Text {
-  summary(built, outcome) + "\n" + pitch_table(notes_heard(built, outcome))
+  tables = [pitch_table(notes_heard(built, outcome)), job_table(jobs_drawn(built, outcome))]
+  "{summary(built, outcome)}\n{tables.join("\n")}"
 }
