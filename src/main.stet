@@ -2,6 +2,7 @@
 import cli
 import io
 import system
+import ./film { Film }
 import ./jobs { Job }
 import ./performance
 import ./program { Program }
@@ -55,12 +56,16 @@ fn run(options: Options) {
   folder = options.out.path()
   io.make_folders(folder)
   io.save("{folder}/program.bin", built.rom)
-  var outcome = performance.Outcome {}
+  var outcome = performance.Outcome {}, frames = Film()
   io.save_with("{folder}/sound.wav", add => {
     add(wav.header(speaker.samples_per_second, u32(built.frames * speaker.samples_per_frame)))
-    outcome = performance.play(built, (_, samples) => add(wav.data(samples)))
+    outcome = performance.play(built, (shown, samples) => {
+      frames.add(shown)
+      add(wav.data(samples))
+    })
   })
 
+  io.save("{folder}/frames.gif", frames.finish())
   io.save("{folder}/report.txt", report.full(built, outcome))
   io.write_stdout(report.summary(built, outcome))
 }

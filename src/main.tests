@@ -13,11 +13,12 @@ fn refused(message: Str) -> CommandResult {
   CommandResult { exit_code: 1, stderr: "beeper: {message}\n" }
 }
 
-test "a tune becomes a cartridge and a sound" with scenarios {
+test "a tune becomes a cartridge, a sound and a film" with scenarios {
   with_tool(() => {
     expect run_command("tune --out o").exit_code == 0
     expect saved("o/program.bin") == program.build(tune.parse(short_tune), [], 39).rom
     expect saved("o/sound.wav").size == 44 + 2 * 3 * 960
+    expect saved("o/frames.gif").starts_with("GIF89a")
   })
 }
 
