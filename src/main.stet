@@ -4,6 +4,7 @@ import io
 import system
 import ./film { Film }
 import ./jobs { Job }
+import ./listing
 import ./performance
 import ./program { Program }
 import ./report
@@ -56,6 +57,7 @@ fn run(options: Options) {
   folder = options.out.path()
   io.make_folders(folder)
   io.save("{folder}/program.bin", built.rom)
+  io.save("{folder}/program.txt", listing.text(built.power_on().chart))
   var outcome = performance.Outcome {}, frames = Film()
   io.save_with("{folder}/sound.wav", add => {
     add(wav.header(speaker.samples_per_second, u32(built.frames * speaker.samples_per_frame)))
