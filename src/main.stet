@@ -52,14 +52,31 @@ fn build(options: Options) -> Program {
   }
 }
 
+// Returns the path of a file to save, which mustn't be one of the inputs.
+fn output(options: Options, name: Str) -> Path {
+  path: Path = "{options.out.path()}/{name}"
+  is_input = io.is_same_file(path, options.tune_file.path())
+    or (options.jobs_file is some(file) and io.is_same_file(path, file.path()))
+  if is_input {
+    fail Refusal { message: "{name} is an input, so choose another folder for --out" }
+  }
+
+  path
+}
+
 fn run(options: Options) {
   built = build(options)
-  folder = options.out.path()
-  io.make_folders(folder)
-  io.save("{folder}/program.bin", built.rom)
-  io.save("{folder}/program.txt", listing.text(built.power_on().chart))
+  io.make_folders(options.out.path())
+  rom_path = output(options, "program.bin")
+  listing_path = output(options, "program.txt")
+  sound_path = output(options, "sound.wav")
+  frames_path = output(options, "frames.gif")
+  report_path = output(options, "report.txt")
+
+  io.save(rom_path, built.rom)
+  io.save(listing_path, listing.text(built.power_on().chart))
   var outcome = performance.Outcome {}, frames = Film()
-  io.save_with("{folder}/sound.wav", add => {
+  io.save_with(sound_path, add => {
     add(wav.header(speaker.samples_per_second, u32(built.frames * speaker.samples_per_frame)))
     outcome = performance.play(built, (shown, samples) => {
       frames.add(shown)
@@ -67,8 +84,8 @@ fn run(options: Options) {
     })
   })
 
-  io.save("{folder}/frames.gif", frames.finish())
-  io.save("{folder}/report.txt", report.full(built, outcome))
+  io.save(frames_path, frames.finish())
+  io.save(report_path, report.full(built, outcome))
   io.write_stdout(report.summary(built, outcome))
 }
 

@@ -107,3 +107,15 @@ test "a wrong option or a missing file exits with 2" with scenarios {
     }
   })
 }
+
+test "an input is never overwritten" with scenarios {
+  name = each("program.txt", "report.txt")
+  with_tool(() => {
+    expected = refused("{name} is an input, so choose another folder for --out")
+    write_file(name, short_tune)
+    expect run_command("{name} -o .") == expected
+    write_file(name, "; no jobs")
+    expect run_command("tune {name} -o .") == expected
+    expect read_file(name) == "; no jobs" and read_file("program.bin") is none
+  })
+}
