@@ -1,9 +1,16 @@
 #!/bin/sh
-# Tries the built program, $PROGRAM, in an empty folder.
+# Tries the built program, $PROGRAM, on the example. It runs in an empty folder.
 set -e
+examples="$(dirname "$0")/../examples"
 
-printf 'tempo 60\nvoice v 50\nv A4 - - -\n' > tune
-"$PROGRAM" tune --out one
-test "$(wc -c < one/sound.wav)" -eq 96044
+"$PROGRAM" "$examples/pedlars.tune" "$examples/stage.jobs" --out show > summary
+grep -q '^Loop     192 cycles on every path' summary
+grep -q '^Drawing  91 jobs, 2 late' summary
+grep -q '^Late     flash (line 179) lacked 51,328 cycles' summary
+test "$(wc -c < show/sound.wav)" -eq $((44 + 640 * 960 * 2))
+
+# The drawing leaves no trace in the sound.
+"$PROGRAM" "$examples/pedlars.tune" --out alone > /dev/null
+cmp show/sound.wav alone/sound.wav
 
 "$PROGRAM" --help | grep -q usage
