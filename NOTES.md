@@ -14,3 +14,18 @@
 4. Every job is drawn in full, however late, and hurrying one never changes the final picture.
 5. A note is as near to its pitch as the voice's counter allows, and the error that's reported is
    the one that came out of the speaker.
+
+## Other rules
+- A note stops an eighth of a step early, so that a repeated note is heard twice.
+- A note's pulse is widened if its voice's counter could step over it.
+- A note above half of the loop's rate is refused, and so is a program that doesn't fit in a
+  cartridge. Nothing is saved after a refusal.
+- A pitch is measured from the first and last waves that begin in the note, so it can be off by one
+  pass of the loop over that span. A note without one whole wave is reported as too short.
+- The report counts a voice's steps from 0.
+- The run lasts until the tune has ended and every job has been seen finished. If the drawing takes
+  longer, the sound ends with silence.
+- The screen starts light, and has no second buffer, so a frame may show a job half drawn.
+- Each job starts in a fresh gap, and is done when it signals so, just after its last pixel.
+- A bitmap has to be listed before the jobs that use it. Jobs may share a name.
+- The output folder is made if it's missing. Earlier outputs are replaced, but an input never is.
