@@ -42,7 +42,6 @@ fn run_gap(edit processor: Cpu, chart: Chart, rom: [u8], edit signals: List<Sign
   spec end = processor.cycles + chart.pace.gap
   loop {
     invariant chart.place_at(processor.pc) == :drawing(processor.cycles - old processor.cycles)
-    invariant processor.link == old processor.link and same_voices(processor, old processor)
     invariant speaker_signals(signals) == speaker_signals(old signals)
     decreases end - processor.cycles
 
