@@ -1,5 +1,6 @@
 // These tests run the real main on a simulated machine.
 import server/scenarios { CommandResult, read_file, read_file_bytes, run_command, write_file }
+import ./viewer
 
 const short_tune = "tempo 750\nvoice lead 50\nvoice bass 25\nlead A5 - C6\nbass A3 - -\n"
 
@@ -19,6 +20,24 @@ test "a tune becomes a cartridge, a sound and a film" with scenarios {
     expect saved("o/program.bin") == program.build(tune.parse(short_tune), [], 39).rom
     expect saved("o/sound.wav").size == 44 + 2 * 3 * 960
     expect saved("o/frames.gif").starts_with("GIF89a")
+  })
+}
+
+test "the saved film shows each job from the frame after it's drawn" with scenarios {
+  with_tool(() => {
+    write_file("jobs", "job a from 0 by 1 box dark 3 5 2 2\njob b from 2 by 3 line flip 4 6 4 7")
+    expect run_command("tune jobs -o o").exit_code == 0
+    dark = viewer.frames(saved("o/frames.gif")).map(shown => {
+      var found = List<(Int, Int)>()
+      for at, is_dark in shown.pixels {
+        if is_dark { found.push((at % 128, at / 128)) }
+      }
+
+      found
+    })
+
+    box: List<(Int, Int)> = [(3, 5), (4, 5), (3, 6), (4, 6)]
+    expect dark == [[], box, box, [(3, 5), (4, 5), (3, 6), (4, 7)]]
   })
 }
 
