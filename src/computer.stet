@@ -3,14 +3,18 @@ import ./cpu { Cpu, Signal }
 import ./isa { Op }
 import ./timing { Chart, Pace, first_drawing_register }
 
-pub type Computer { rom: List<u8>, pub readonly chart: Chart, pub readonly cpu: Cpu }
+pub type Computer { pub readonly rom: List<u8>, pub readonly chart: Chart, pub readonly cpu: Cpu }
+  // It takes its instructions from the chart, which has just what the cartridge's bytes decode to.
+  claim @chart.is_of(@rom)
   // Between passes, the sound loop is at its start, and the drawing is between two pieces.
   claim @chart.is_right()
     and @cpu.pc == @chart.loop_start
     and @chart.place_at(@cpu.link) == :drawing(0)
 
 pub fn Computer.new(take rom: List<u8>, pace: Pace) -> Computer {
-  claim if succeeds { result.chart.pace == pace and result.cpu.cycles == 0 }
+  claim if succeeds {
+    result.rom == rom and result.chart.pace == pace and result.cpu.cycles == 0
+  }
 
   Computer { chart: timing.check(rom, pace), cpu: cpu.power_on(rom), rom }
 }
@@ -56,7 +60,7 @@ fn run_gap(edit processor: Cpu, chart: Chart, rom: [u8], edit signals: List<Sign
 pub fn Computer.run_pass(edit self, edit signals: List<Signal>) {
   // Every path through the sound loop takes exactly the same number of cycles.
   claim @cpu.cycles == old @cpu.cycles + @chart.pace.period
-  claim @chart == old @chart
+  claim @chart == old @chart and @rom == old @rom
   claim terminates
 
   spec end = @cpu.cycles + @chart.pace.period

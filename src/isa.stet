@@ -84,6 +84,9 @@ pub fn Op.bytes(self) -> List<u8> {
 
 // Returns the instruction that the bytes begin with, or none if they don't begin with one.
 pub fn decode(bytes: [u8]) -> Op? {
+  // An instruction has only one spelling, so a listing's bytes are the cartridge's.
+  claim if result is some(op) { op.bytes().is_prefix_of(bytes) }
+
   match bytes {
     [1, more, ..] => :wait(more)
     [2, to, l, h, ..] => :set(try Register.of(to), word(l, h))

@@ -82,6 +82,8 @@ pub fn build(song: Tune, job_list: [Job], gap: Gap) -> Program {
 
 // Every program is checked here before it runs, so a slip in the padding can't sour a note.
 pub fn Program.power_on(self) -> Computer {
+  claim result.rom == @rom and result.chart.pace == @pace and result.cpu.cycles == 0
+
   Computer(@rom, @pace) catch fault {
     panic("the code that was built at {fault.address} doesn't keep time")
   }

@@ -96,8 +96,17 @@ pub spec fn Chart.is_right(self) -> Bool {
   @place_at(@loop_start) == :sound(0) and every address in 0..@cells.size { @is_right_at(address) }
 }
 
+// Each instruction on the chart is the one that the cartridge's bytes spell at its address.
+pub spec fn Chart.is_of(self, rom: [u8]) -> Bool {
+  @cells.size == rom.size and every address, charted in @cells {
+    if charted is some(cell) { isa.decode(rom[address..]) == cell.op }
+  }
+}
+
 // Gives each instruction the place of the first path that's found to it.
 fn explore(rom: [u8], start: cpu.Cpu, pace: Pace) -> Chart {
+  claim result.is_of(rom) and result.pace == pace and result.loop_start == start.pc
+
   var cells: List<Cell?> = List.filled(rom.size, none)
   var waiting: List<Exit> = [
     Exit { address: start.link, place: :drawing(0) },
@@ -120,6 +129,7 @@ fn explore(rom: [u8], start: cpu.Cpu, pace: Pace) -> Chart {
 pub fn check(rom: [u8], pace: Pace) -> Chart {
   claim if succeeds {
     result.is_right()
+      and result.is_of(rom)
       and result.pace == pace
       and result.loop_start == cpu.power_on(rom).pc
       and result.place_at(cpu.power_on(rom).link) == :drawing(0)
