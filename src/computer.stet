@@ -1,6 +1,7 @@
 // Runs a cartridge that has passed the timing check, a pass of its sound loop at a time.
 import ./cpu { Cpu, Signal }
 import ./isa { Op }
+import ./machine
 import ./timing { Chart, Pace, first_drawing_register }
 
 pub type Computer { pub readonly rom: List<u8>, pub readonly chart: Chart, pub readonly cpu: Cpu }
@@ -10,6 +11,12 @@ pub type Computer { pub readonly rom: List<u8>, pub readonly chart: Chart, pub r
   claim @chart.is_right()
     and @cpu.pc == @chart.loop_start
     and @chart.place_at(@cpu.link) == :drawing(0)
+  // It's just where the plain machine would be by now, if that were given the same bytes.
+  claim is_faithful(@cpu, @rom)
+
+spec fn is_faithful(processor: Cpu, rom: [u8]) -> Bool {
+  machine.after(rom, processor.cycles).matches(processor)
+}
 
 pub fn Computer.new(take rom: List<u8>, pace: Pace) -> Computer {
   claim if succeeds {
@@ -17,10 +24,6 @@ pub fn Computer.new(take rom: List<u8>, pace: Pace) -> Computer {
   }
 
   Computer { chart: timing.check(rom, pace), cpu: cpu.power_on(rom), rom }
-}
-
-inline fn op_at(chart: Chart, address: Int) -> Op {
-  (chart.cells[address] else panic("the timing check charts every instruction that can run")).op
 }
 
 spec fn same_voices(a: Cpu, b: Cpu) -> Bool {
@@ -31,11 +34,30 @@ spec fn speaker_signals(signals: [Signal]) -> [Signal] {
   signals.filter(signal => signal.effect is :speaker(_))
 }
 
+// Runs the instruction at the pc, and returns whether it was a swap.
+inline fn step(edit processor: Cpu, chart: Chart, rom: [u8], edit signals: List<Signal>) -> Bool {
+  proved require chart.is_right() and chart.is_of(rom) and is_faithful(processor, rom)
+  claim is_faithful(processor, rom)
+  claim signals == old signals + machine.signals(rom, old processor.cycles, processor.cycles)
+
+  spec begun = processor.cycles
+  cell =
+    chart.cells[processor.pc] else panic("the timing check charts every instruction that can run")
+  prove chart.is_right_at(processor.pc)
+  processor.execute(cell.op, rom, edit signals)
+  proof machine.during_step(rom, begun, processor.cycles)
+  proof machine.signals_during_step(rom, begun, begun, processor.cycles - 1)
+  cell.op is :swap(_)
+}
+
 // Runs one piece of drawing.
 fn run_gap(edit processor: Cpu, chart: Chart, rom: [u8], edit signals: List<Signal>) {
   proved require chart.is_right() and chart.place_at(processor.pc) == :drawing(0)
+  proved require chart.is_of(rom) and is_faithful(processor, rom)
 
   claim terminates
+  claim is_faithful(processor, rom)
+  claim signals == old signals + machine.signals(rom, old processor.cycles, processor.cycles)
   claim processor.cycles == old processor.cycles + chart.pace.gap
   claim processor.pc == old processor.link and chart.place_at(processor.link) == :drawing(0)
 
@@ -47,12 +69,11 @@ fn run_gap(edit processor: Cpu, chart: Chart, rom: [u8], edit signals: List<Sign
   loop {
     invariant chart.place_at(processor.pc) == :drawing(processor.cycles - old processor.cycles)
     invariant speaker_signals(signals) == speaker_signals(old signals)
+    invariant is_faithful(processor, rom)
+    invariant signals == old signals + machine.signals(rom, old processor.cycles, processor.cycles)
     decreases end - processor.cycles
 
-    op = op_at(chart, processor.pc)
-    prove chart.is_right_at(processor.pc)
-    processor.execute(op, rom, edit signals)
-    if op is :swap(_) { return }
+    if step(edit processor, chart, rom, edit signals) { return }
   }
 }
 
@@ -63,16 +84,21 @@ pub fn Computer.run_pass(edit self, edit signals: List<Signal>) {
   claim @chart == old @chart and @rom == old @rom
   claim terminates
 
+  // It signals what the cartridge's bytes say, at the cycles that they say, and nothing else.
+  claim signals == old signals + machine.signals(@rom, old @cpu.cycles, @cpu.cycles)
+
   spec end = @cpu.cycles + @chart.pace.period
   loop {
     invariant @chart.place_at(@cpu.pc) == :sound(@cpu.cycles - old @cpu.cycles)
     invariant @chart.place_at(@cpu.link) == :drawing(0)
+    invariant is_faithful(@cpu, @rom)
+    invariant signals == old signals + machine.signals(@rom, old @cpu.cycles, @cpu.cycles)
     decreases end - @cpu.cycles
 
-    op = op_at(@chart, @cpu.pc)
-    prove @chart.is_right_at(@cpu.pc)
-    @cpu.execute(op, @rom, edit signals)
-    if op is :swap(_) { run_gap(edit @cpu, @chart, @rom, edit signals) }
+    if step(edit @cpu, @chart, @rom, edit signals) {
+      run_gap(edit @cpu, @chart, @rom, edit signals)
+    }
+
     if @cpu.pc == @chart.loop_start { return }
   }
 }

@@ -1,5 +1,6 @@
 // The processor. It reads only its cartridge and its clock, and what it writes leaves as signals.
 import ./isa { Ink, Op, cycles_per_frame, register_count, taken_penalty }
+import ./machine
 
 pub type Effect = speaker(Bool) | paint(Ink, u16) | done(u16)
 
@@ -21,10 +22,14 @@ pub fn header(pc: u16, link: u16, registers: [u16; register_count]) -> List<u8> 
 
 // Memory past the end of a cartridge reads as zeros.
 fn word_at(rom: [u8], address: Int) -> u16 {
+  claim result == machine.word_at(rom, address)
+
   u16(rom.get(address + 1) else 0) * 256 + (rom.get(address) else 0)
 }
 
 pub fn power_on(rom: [u8]) -> Cpu {
+  claim machine.start(rom).matches(result)
+
   var registers = [u16(0); register_count]
   for i in 0..register_count { registers[i] = word_at(rom, 4 + 2 * i) }
   Cpu { pc: word_at(rom, 0), link: word_at(rom, 2), registers }
