@@ -2,15 +2,14 @@
 import ./cpu { Cpu, Signal }
 import ./isa { Op }
 import ./machine
+import ./slots
 import ./timing { Chart, Pace, first_drawing_register }
 
 pub type Computer { pub readonly rom: List<u8>, pub readonly chart: Chart, pub readonly cpu: Cpu }
   // It takes its instructions from the chart, which has just what the cartridge's bytes decode to.
-  claim @chart.is_of(@rom)
+  claim @chart.clears(@rom)
   // Between passes, the sound loop is at its start, and the drawing is between two pieces.
-  claim @chart.is_right()
-    and @cpu.pc == @chart.loop_start
-    and @chart.place_at(@cpu.link) == :drawing(0)
+  claim @cpu.pc == @chart.loop_start and @chart.place_at(@cpu.link) == :drawing(0)
   // It's just where the plain machine would be by now, if that were given the same bytes.
   claim is_faithful(@cpu, @rom)
 
@@ -23,7 +22,11 @@ pub fn Computer.new(take rom: List<u8>, pace: Pace) -> Computer {
     result.rom == rom and result.chart.pace == pace and result.cpu.cycles == 0
   }
 
-  Computer { chart: timing.check(rom, pace), cpu: cpu.power_on(rom), rom }
+  claim if succeeds { slots.draws_only_in_gaps(rom, pace.update, pace.gap) }
+
+  chart = timing.check(rom, pace)
+  proof slots.gaps_are_in_place(chart, rom)
+  Computer { chart, cpu: cpu.power_on(rom), rom }
 }
 
 spec fn same_voices(a: Cpu, b: Cpu) -> Bool {

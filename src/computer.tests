@@ -13,7 +13,7 @@ test "passes take equally long, whichever way their branches go" {
   ]
 
   drawing = branch(24, 1) + [Op.done(9)]
-  var computer = Computer(cartridge(sound, drawing), Pace { period: 18, gap: 8 })
+  var computer = Computer(cartridge(sound, drawing), Pace { period: 18, update: 10, gap: 8 })
   var signals = List<Signal>()
   for pass in 1..=3 {
     computer.run_pass(edit signals)
@@ -26,6 +26,7 @@ test "passes take equally long, whichever way their branches go" {
 test "a cartridge that wouldn't keep time isn't run" {
   expect Computer(cartridge(branch(0, 2), [:wait(4)]), Pace {
     period: 14,
+    update: 7,
     gap: 7,
   }) fails timing.Fault { .. }
 }

@@ -5,7 +5,7 @@ test "a listing has the bytes, the cycles and where each jump goes" {
     [:count(3, 5), :wait(0), :jump(2), :wait(1)],
     [:paint(:flip, 24), :bump(24, 65_535)],
   )
-  expect text(timing.check(rom, timing.Pace { period: 19, gap: 12 })).lines() == [
+  expect text(timing.check(rom, timing.Pace { period: 19, update: 7, gap: 12 })).lines() == [
     "addr  bytes           at cycle  instruction",
     "0044  08 03 05 00     loop 0    count    r3, 004d",
     "0048  01 00           loop 2    wait     1",

@@ -13,6 +13,8 @@ pub spec data State {
   registers: [u16; register_count],
   cycles: Int,
   effect: Effect?,
+  is_drawing: Bool = false,   // Whether the next one is the drawing's. Each swap changes that.
+  was_drawing: Bool = false,  // Whether the last one was
 }
 
 pub spec fn byte_at(rom: [u8], address: Int) -> u8 {
@@ -52,7 +54,14 @@ spec fn State.set(self, register: isa.Register, value: Int) -> State {
 pub spec fn State.execute(self, op: Op, rom: [u8]) -> State {
   claim result.cycles > @cycles
 
-  next = State { ..self, pc: @pc + op.size(), cycles: @cycles + op.cycles(), effect: none }
+  next = State {
+    ..self,
+    pc: @pc + op.size(),
+    cycles: @cycles + op.cycles(),
+    effect: none,
+    was_drawing: @is_drawing,
+  }
+
   match op {
     :wait(_) => next
     :set(to, n) => next.set(to, n)
@@ -64,7 +73,12 @@ pub spec fn State.execute(self, op: Op, rom: [u8]) -> State {
     :count(counter, distance) =>
       next.set(counter, @registers[counter] - 1).branch(@registers[counter] == 1, distance)
     :reached(frame, distance) => next.branch(next.cycles >= frame * cycles_per_frame, distance)
-    :swap(distance) => State { ..next, pc: @link, link: next.pc + distance }
+    :swap(distance) => State {
+      ..next,
+      pc: @link,
+      link: next.pc + distance,
+      is_drawing: not @is_drawing,
+    }
     :speaker(is_on) => State { ..next, effect: :speaker(is_on) }
     :paint(ink, pixel) => State { ..next, effect: :paint(ink, @registers[pixel]) }
     :done(job) => State { ..next, effect: :done(job) }
@@ -93,6 +107,9 @@ pub spec fn after(rom: [u8], cycles: Int) -> State {
 pub spec fn effect_at(rom: [u8], cycle: Int) -> Effect? {
   if after(rom, cycle).cycles == cycle { after(rom, cycle).effect } else { none }
 }
+
+// Whether the processor spends the cycle from `cycle` to the next on an instruction of the drawing.
+pub spec fn is_drawing_during(rom: [u8], cycle: Int) -> Bool { after(rom, cycle + 1).was_drawing }
 
 // Everything that's signaled after the cycle `from`, up to and including `to`.
 pub spec fn signals(rom: [u8], from: Int, to: Int) -> [Signal] {

@@ -55,7 +55,7 @@ pub const update_cycles = update(0).cycles + Op.swap(0).cycles()
 pub fn slot_cycles(gap: Gap) -> Int { update_cycles + gap }
 
 pub fn pace(voices: Int, gap: Gap) -> Pace {
-  Pace { period: u16(voices * slot_cycles(gap)), gap: u16(gap) }
+  Pace { period: u16(voices * slot_cycles(gap)), update: u16(update_cycles), gap: u16(gap) }
 }
 
 pub fn code(voices: Int) -> List<u8> {

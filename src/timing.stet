@@ -3,12 +3,17 @@
 // instruction arrives at the right place, then all paths take the same time, whatever the data.
 import ./cpu
 import ./isa { Op, Register, taken_penalty }
+import ./machine
 
 // The registers below this one belong to the voices, and the rest to the drawing.
 pub const first_drawing_register = 24
 
-// A pass of the sound loop takes `period` cycles, including its gaps, which take `gap` each.
-pub data Pace { period: u16, gap: u16 }
+// A pass of the sound loop takes `period` cycles, and is made of equal slots. Each has `update`
+// cycles of sound, and then `gap` cycles of drawing.
+pub data Pace { period: u16, update: u16, gap: u16 }
+  where gap > 0 and period % (Int(update) + gap) == 0
+
+pub fn Pace.slot(self) -> Int { Int(@update) + @gap }
 
 pub type Place = sound(Int) | drawing(Int)
 pub data Cell { op: Op, place: Place }
@@ -76,7 +81,11 @@ table may_draw(op: Op) -> Bool {
 
 fn Cell.suits_its_place(self, pace: Pace) -> Bool {
   match @place {
-    :sound(cycle) => 0 <= cycle < pace.period and may_sound(@op)
+    :sound(cycle) => {
+      if not (0 <= cycle < pace.period and may_sound(@op)) { return false }
+      end = cycle % pace.slot() + @op.cycles()
+      if @op is :swap(_) { end == pace.update } else { end < pace.update }
+    }
     :drawing(cycle) => 0 <= cycle < pace.gap
       and may_draw(@op)
       and (@op is not :swap(_) or cycle + @op.cycles() == pace.gap)
@@ -103,6 +112,14 @@ pub spec fn Chart.is_of(self, rom: [u8]) -> Bool {
   }
 }
 
+// The cartridge passes the timing check, with this chart.
+pub spec fn Chart.clears(self, rom: [u8]) -> Bool {
+  @is_right()
+    and @is_of(rom)
+    and @loop_start == machine.start(rom).pc
+    and @place_at(machine.start(rom).link) == :drawing(0)
+}
+
 // Gives each instruction the place of the first path that's found to it.
 fn explore(rom: [u8], start: cpu.Cpu, pace: Pace) -> Chart {
   claim result.is_of(rom) and result.pace == pace and result.loop_start == start.pc
@@ -127,13 +144,7 @@ fn explore(rom: [u8], start: cpu.Cpu, pace: Pace) -> Chart {
 }
 
 pub fn check(rom: [u8], pace: Pace) -> Chart {
-  claim if succeeds {
-    result.is_right()
-      and result.is_of(rom)
-      and result.pace == pace
-      and result.loop_start == cpu.power_on(rom).pc
-      and result.place_at(cpu.power_on(rom).link) == :drawing(0)
-  }
+  claim if succeeds { result.clears(rom) and result.pace == pace }
 
   start = cpu.power_on(rom)
   chart = explore(rom, start, pace)

@@ -1,6 +1,6 @@
 import ./by_hand { branch, cartridge }
 
-const pace = Pace { period: 14, gap: 7 }
+const pace = Pace { period: 14, update: 7, gap: 7 }
 
 fn is_accepted(sound: [Op], drawing: [Op]) -> Bool {
   _ = check(cartridge(sound, drawing), pace) catch _ { return false }
@@ -17,6 +17,20 @@ test "a loop or a gap that's a cycle out is refused" {
   more = each(u8(3), u8(5))
   expect not is_accepted([:wait(more)], [:wait(4)])
   expect not is_accepted([:wait(4)], [:wait(more)])
+}
+
+test "the gaps have to be evenly spaced, even if the pass is the right length" {
+  first = each(u8(3), u8(4), u8(5))
+  rom = cartridge([:wait(first), :swap(0), :wait(8 - first)], [:wait(4)])
+  two_slots = Pace { ..pace, period: 28 }
+  if first == 4 {
+    expect check(rom, two_slots) succeeds
+  } else {
+    expect check(rom, two_slots) fails Fault { .. }
+  }
+
+  // This one waits through the first gap, and never gives it to the drawing.
+  expect check(cartridge([:wait(18)], [:wait(4)]), two_slots) fails Fault { .. }
 }
 
 test "the drawing can't touch a voice or the speaker" {
