@@ -1,5 +1,7 @@
 // Decides whether a job was late, and by how much.
 import ./isa { cycles_per_frame }
+import ./machine
+import ./slots
 import ./sound_loop { Gap, slot_cycles, update_cycles }
 
 // How many of the cycles from `start` up to `end` belong to the drawing, counted one by one.
@@ -21,6 +23,14 @@ proof fn counted_by_slots(start: Size, end: Size, gap: Gap) {
     == drawing_cycles_before(end, gap) - drawing_cycles_before(start, gap)
 
   if start < end { counted_by_slots(start, end - 1, gap) }
+}
+
+// The cycles that are counted are just those that the processor spends drawing.
+pub proof fn counts_real_cycles(rom: [u8], start: Size, end: Size, gap: Gap) {
+  require slots.draws_only_in_gaps(rom, update_cycles, gap)
+  claim count_drawing_cycles(start, end, gap) == machine.cycles_drawing(rom, start, end)
+
+  if start < end { counts_real_cycles(rom, start, end - 1, gap) }
 }
 
 // The drawing cycles that a job still needed at its deadline, or none if it was on time.

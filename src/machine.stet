@@ -111,9 +111,27 @@ pub spec fn effect_at(rom: [u8], cycle: Int) -> Effect? {
 // Whether the processor spends the cycle from `cycle` to the next on an instruction of the drawing.
 pub spec fn is_drawing_during(rom: [u8], cycle: Int) -> Bool { after(rom, cycle + 1).was_drawing }
 
+// How many of the cycles from `from` up to `to` the processor spends drawing, counted one by one.
+pub spec fn cycles_drawing(rom: [u8], from: Int, to: Int) -> Int {
+  claim 0 <= result <= max(to - from, 0)
+  decreases max(to - from, 0)
+
+  if to <= from { return 0 }
+  cycles_drawing(rom, from, to - 1) + if is_drawing_during(rom, to - 1) { 1 } else { 0 }
+}
+
+// Whether the job with this number signals at this cycle that it's done.
+pub spec fn is_done_at(rom: [u8], job: Int, cycle: Int) -> Bool {
+  effect_at(rom, cycle) is some(:done(number)) and number == job
+}
+
 // Everything that's signaled after the cycle `from`, up to and including `to`.
 pub spec fn signals(rom: [u8], from: Int, to: Int) -> [Signal] {
   require 0 <= from and to <= Int.max_value()
+  claim every signal in result {
+    from < signal.cycle <= to and effect_at(rom, signal.cycle) == signal.effect
+  }
+
   decreases max(to - from, 0)
 
   if to <= from { return [] }

@@ -6,6 +6,7 @@ import ./isa { cycles_per_frame }
 import ./jobs { Job }
 import ./schedule { Task }
 import ./score { Cue }
+import ./slots
 import ./sound_loop { Gap }
 import ./timing { Pace }
 import ./tune { Tune }
@@ -23,7 +24,7 @@ pub data Program {
   pace: Pace,
   cues: List<List<Cue>>,  // For each voice
   frames: Int,            // Enough to hear the whole tune, and to see every job finished
-}
+} where pace.update == sound_loop.update_cycles and pace.gap == gap
 
 fn ensure_room(rom: [u8], more: Int) {
   if rom.size + more > rom_limit { fail TooLarge {} }
@@ -83,6 +84,7 @@ pub fn build(song: Tune, job_list: [Job], gap: Gap) -> Program {
 // Every program is checked here before it runs, so a slip in the padding can't sour a note.
 pub fn Program.power_on(self) -> Computer {
   claim result.rom == @rom and result.chart.pace == @pace and result.cpu.cycles == 0
+  claim slots.draws_only_in_gaps(@rom, sound_loop.update_cycles, @gap)
 
   Computer(@rom, @pace) catch fault {
     panic("the code that was built at {fault.address} doesn't keep time")

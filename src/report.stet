@@ -4,6 +4,7 @@ import unicode
 import ./isa { clock_hz, cycles_per_frame, frames_per_second }
 import ./jobs { Job }
 import ./lateness
+import ./machine
 import ./meter
 import ./performance { Outcome }
 import ./program { Program }
@@ -71,12 +72,37 @@ fn pitch_table(heard: [Heard]) -> Text {
 // `frame` is the first that was shown after the job was done. `lacked` is none if it was on time.
 data Drawn { job: Job, frame: Int, lacked: Int? }
 
-fn jobs_drawn(built: Program, outcome: Outcome) -> List<Drawn> {
-  List.filled_by(built.job_list.size, at => Drawn {
+fn job_drawn(built: Program, outcome: Outcome, at: Size) -> Drawn {
+  proved require outcome.is_of(built) and at < built.job_list.size
+  spec finish = outcome.finishes[at]
+  spec due = built.job_list[at].deadline * cycles_per_frame
+  claim result.job == built.job_list[at] and machine.is_done_at(built.rom, at, finish)
+  claim (result.frame - 1) * cycles_per_frame < finish <= result.frame * cycles_per_frame
+
+  // A late job lacked the cycles that the processor spent drawing from its deadline to its finish.
+  claim (result.lacked is none) == (finish <= due)
+  claim if result.lacked is some(cycles) {
+    cycles == machine.cycles_drawing(built.rom, due, finish)
+  }
+
+  // No job is called late though it was seen in time, or is said to have lacked nothing.
+  claim (result.lacked is none) == (result.frame <= result.job.deadline)
+  claim if result.lacked is some(cycles) { 1 <= cycles <= finish - due }
+
+  proof lateness.counts_real_cycles(built.rom, due, finish, built.gap)
+  Drawn {
     job: built.job_list[at],
     frame: outcome.finishes[at].ceil_div(cycles_per_frame),
     lacked: lateness.cycles_lacked(built.job_list[at].deadline, outcome.finishes[at], built.gap),
-  })
+  }
+}
+
+fn jobs_drawn(built: Program, outcome: Outcome) -> List<Drawn> {
+  proved require outcome.is_of(built)
+  claim result.size == built.job_list.size
+  claim every at, drawn in result { drawn == job_drawn(built, outcome, at) }
+
+  List.filled_by(built.job_list.size, at => job_drawn(built, outcome, at))
 }
 
 fn drawing_summary(drawn: [Drawn]) -> Text {
@@ -103,12 +129,16 @@ fn job_table(drawn: [Drawn]) -> Text {
 }
 
 pub fn summary(built: Program, outcome: Outcome) -> Text {
+  proved require outcome.is_of(built)
+
   loop_summary(built)
     + pitch_summary(notes_heard(built, outcome))
     + drawing_summary(jobs_drawn(built, outcome))
 }
 
 pub fn full(built: Program, outcome: Outcome) -> Text {
+  proved require outcome.is_of(built)
+
   tables = [pitch_table(notes_heard(built, outcome)), job_table(jobs_drawn(built, outcome))]
   "{summary(built, outcome)}\n{tables.join("\n")}"
 }

@@ -2,11 +2,18 @@
 import ./machine { State, after }
 import ./timing { Chart, Place }
 
-// The cycles that the processor spends drawing are the last `gap` of each slot, and no others.
+// The cycles that the processor spends drawing are the last `gap` of each slot, and no others. It
+// paints and finishes jobs only in those.
 pub spec fn draws_only_in_gaps(rom: [u8], update: Int, gap: Int) -> Bool {
   update + gap > 0 and every cycle: Size {
     machine.is_drawing_during(rom, cycle) == (cycle % (update + gap) >= update)
+      and is_signal_in_turn(rom, cycle)
   }
+}
+
+spec fn is_signal_in_turn(rom: [u8], cycle: Int) -> Bool {
+  effect = machine.effect_at(rom, cycle + 1) else return true
+  machine.is_drawing_during(rom, cycle) == (effect is not :speaker(_))
 }
 
 pub proof fn gaps_are_in_place(chart: Chart, rom: [u8]) {
@@ -15,6 +22,7 @@ pub proof fn gaps_are_in_place(chart: Chart, rom: [u8]) {
 
   prove every cycle: Size {
     machine.is_drawing_during(rom, cycle) == (cycle % chart.pace.slot() >= chart.pace.update)
+      and is_signal_in_turn(rom, cycle)
   } by {
     turn_at(chart, rom, cycle)
   }
@@ -72,7 +80,7 @@ proof fn sound_step(chart: Chart, rom: [u8], state: State) {
 
   spec next = state.step(rom)
   claim is_on_time(chart, next)
-  claim not next.was_drawing
+  claim not next.was_drawing and next.effect is none | some(:speaker(_))
   claim state.cycles % chart.pace.slot() + next.cycles - state.cycles <= chart.pace.update
 
   prove chart.is_right_at(state.pc)
@@ -87,7 +95,7 @@ proof fn drawing_step(chart: Chart, rom: [u8], state: State) {
 
   spec next = state.step(rom)
   claim is_on_time(chart, next)
-  claim next.was_drawing
+  claim next.was_drawing and next.effect is not some(:speaker(_))
   claim sound_pc(next) == sound_pc(state) and sound_due(chart, next) == sound_due(chart, state)
   claim next.cycles <= sound_due(chart, state) <= state.cycles + chart.pace.gap
 
@@ -125,6 +133,7 @@ spec fn begun(rom: [u8], cycle: Int) -> Int {
 proof fn turn_at(chart: Chart, rom: [u8], cycle: Size) {
   require chart.clears(rom)
   claim machine.is_drawing_during(rom, cycle) == (cycle % chart.pace.slot() >= chart.pace.update)
+  claim is_signal_in_turn(rom, cycle)
 
   start = begun(rom, cycle)
   stays_on_time(chart, rom, start)
