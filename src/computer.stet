@@ -2,6 +2,7 @@
 import ./cpu { Cpu, Signal }
 import ./isa { Op }
 import ./machine
+import ./same_sound { Cartridge, speaker_signals }
 import ./slots
 import ./timing { Chart, Pace, first_drawing_register }
 
@@ -31,10 +32,6 @@ pub fn Computer.new(take rom: List<u8>, pace: Pace) -> Computer {
 
 spec fn same_voices(a: Cpu, b: Cpu) -> Bool {
   every i in 0..first_drawing_register { a.registers[i] == b.registers[i] }
-}
-
-spec fn speaker_signals(signals: [Signal]) -> [Signal] {
-  signals.filter(signal => signal.effect is :speaker(_))
 }
 
 // Runs the instruction at the pc, and returns whether it was a swap.
@@ -121,5 +118,30 @@ pub fn sound_ignores_drawing(a: Cpu, b: Cpu, op: Op, rom: [u8]) -> ProofOnly<Boo
       and first.cycles == second.cycles
       and same_voices(first, second)
       and first_signals == second_signals
+  )
+}
+
+spec fn Computer.cartridge(self) -> Cartridge { Cartridge { rom: @rom, chart: @chart } }
+
+// Drawing never changes a note's pitch. Each pass, of any two computers with the same music, sets
+// the speaker the same way at the same cycles, and they end it together.
+pub fn passes_sound_alike(a: Computer, b: Computer) -> ProofOnly<Bool> {
+  proved require same_sound.have_same_music(a.cartridge(), b.cartridge())
+  proved require a.cpu.cycles == b.cpu.cycles and 0 <= a.cpu.cycles <= 1 << 55
+  claim result
+
+  var first = copy a, second = copy b
+  var first_signals = List<Signal>(), second_signals = List<Signal>()
+  first.run_pass(edit first_signals)
+  second.run_pass(edit second_signals)
+  proof same_sound.drawing_is_never_heard(
+    a.cartridge(),
+    b.cartridge(),
+    a.cpu.cycles,
+    first.cpu.cycles,
+  )
+  proof_only(
+    speaker_signals(first_signals) == speaker_signals(second_signals)
+      and first.cpu.cycles == second.cpu.cycles
   )
 }

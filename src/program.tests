@@ -1,4 +1,6 @@
 import ./cpu { Signal }
+import ./sketches { Sketch }
+import ./tracer
 
 fn signals_of(built: Program, passes: Int) -> List<Signal> {
   var running = built.power_on(), signals = List<Signal>()
@@ -48,6 +50,41 @@ test "the speaker follows a plain model of the voices, to the cycle" (parts: Ban
   }
 
   expect signals_of(built, passes) == expected
+}
+
+// Each instruction of the sound loop, by its distance from the loop's start.
+fn sound_code(built: Program) -> List<(Int, isa.Op)> {
+  chart = built.power_on().chart
+  var found = List<(Int, isa.Op)>()
+  for address, charted in chart.cells {
+    if charted is some(cell) and cell.place is :sound(_) {
+      found.push((address - chart.loop_start, cell.op))
+    }
+  }
+
+  found
+}
+
+// Few enough to fit in a cartridge, even in the longest gaps.
+type Shapes = List<Sketch> where it.size <= 20
+
+// This is the condition under which src/same_sound.stet proves that two cartridges sound alike.
+test "a tune's cartridges have the same music, whatever the jobs" (
+  parts: Band,
+  shapes: Shapes,
+  gap: Gap,
+) {
+  job_list =
+    shapes.map(sketch => Job { name: "j", line: 1, from: 0, deadline: 1, shape: sketch.shape() })
+  alone = build(quick_tune(parts), [], gap)
+  woven = build(quick_tune(parts), job_list, gap)
+  expect woven.pace == alone.pace and sound_code(woven) == sound_code(alone)
+  expect cpu.power_on(woven.rom).registers == cpu.power_on(alone.rom).registers
+
+  // By this time, each voice has loaded its last rest, which leads only to itself.
+  loads = tracer.run(alone.rom, 5 * 72_000).loads
+  expect loads.is_empty() == alone.cues.all(cues => cues.is_empty())
+  for address in loads { expect woven.rom.le16(address) == alone.rom.le16(address) }
 }
 
 test "a voice stays silent after its last note" {

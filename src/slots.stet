@@ -90,7 +90,7 @@ proof fn sound_step(chart: Chart, rom: [u8], state: State) {
   offset_moves(state.cycles, taken, chart.pace.slot())
 }
 
-proof fn drawing_step(chart: Chart, rom: [u8], state: State) {
+pub proof fn drawing_step(chart: Chart, rom: [u8], state: State) {
   require chart.clears(rom) and is_on_time(chart, state) and state.is_drawing
 
   spec next = state.step(rom)

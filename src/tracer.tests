@@ -1,0 +1,32 @@
+// Runs a cartridge straight from its bytes, with no chart, and notes what happens when.
+import ./cpu { Signal }
+import ./isa
+
+// The cycles from `start` up to `end`.
+pub data Span { start: Int, end: Int }
+
+pub data Trace {
+  signals: List<Signal> = [],
+  gaps: List<Span> = [],    // From each swap that enters the drawing to the one that leaves it
+  loads: Set<Int> = Set(),  // The addresses that the sound loop loaded words from
+}
+
+// Stops at the end of the first gap that reaches this cycle.
+pub fn run(rom: [u8], cycles: Int) -> Trace {
+  var processor = cpu.power_on(rom), seen = Trace {}, gap_start: Int? = none
+  loop {
+    op = isa.decode(rom[processor.pc..]) else panic("there's no instruction at {processor.pc}")
+    if gap_start is none and op is :load(_, base, offset) {
+      seen.loads.add(Int(processor.registers[base]) + offset)
+    }
+
+    processor.execute(op, rom, edit seen.signals)
+    if op is not :swap(_) { continue }
+    if gap_start.take() is some(start) {
+      seen.gaps.push(Span { start, end: processor.cycles })
+      if processor.cycles >= cycles { return seen }
+    } else {
+      gap_start = processor.cycles
+    }
+  }
+}
