@@ -1,10 +1,11 @@
+import ./backlog { Voices }
+import ./cpu { Effect }
 import ./jobs { Job }
 import ./score
 import ./sketches { Sketch, strokes }
 import ./sound_loop { Gap }
+import ./tracer
 import ./tune
-
-type Voices = Int where 1 <= it <= 4
 
 test "a note is measured at the pitch that its counter gives" (
   voices: Voices,
@@ -43,14 +44,7 @@ fn jobs_for(wishes: [Wish]) -> List<Job> {
   })
 }
 
-fn short_tune(voices: Voices) -> tune.Tune {
-  var text = "tempo 1000\n"
-  for voice in 0..voices {
-    text.add("voice v{voice} 30\nv{voice} A{voice + 3} - . E{voice + 3} G5\n")
-  }
-
-  tune.parse(text)
-}
+fn short_tune(voices: Voices) -> tune.Tune { tune.parse(backlog.short_tune(voices)) }
 
 data Recording { built: Program, outcome: Outcome, screens: List<Screen>, samples: List<i16> }
 
@@ -82,15 +76,8 @@ test "the last frame has every job, as if they'd been painted in order" (
   gap: Gap,
 ) {
   job_list = jobs_for(wishes)
-  var expected = [false; 128 * 64]
-  for job in job_list.sorted_by(each => each.from) {
-    for (ink, at) in strokes(job.shape) {
-      expected[at] = ink == :dark or (ink == :flip and not expected[at])
-    }
-  }
-
   screens = record(short_tune(voices), job_list, gap).screens
-  expect screens[screens.size - 1].pixels == expected
+  expect screens[screens.size - 1] == backlog.final_picture(job_list)
 }
 
 test "a job isn't seen before its first frame, and is whole in the frame after its finish" (
@@ -105,4 +92,68 @@ test "a job isn't seen before its first frame, and is whole in the frame after i
     // It may take one more gap to signal that it's done.
     if run.outcome.finishes[0] > frame * cycles_per_frame + 25 + gap + 1 { expect dark < 128 * 40 }
   }
+}
+
+fn record_backlog(seed: u32, voices: Voices, gap: Gap) -> Recording {
+  record(short_tune(voices), jobs.parse(backlog.job_text(seed)), gap)
+}
+
+test "the generated backlogs have late jobs that overlap, and long outlast the tune" {
+  run = record_backlog(u32(each(0..5)), 2, 39)
+  var late = List<jobs.Area>()
+  for at, job in run.built.job_list {
+    if run.outcome.finishes[at] > Int(job.deadline) * cycles_per_frame {
+      late.push(job.shape.area())
+    }
+  }
+
+  expect late.count(area => late.count(other => area.overlaps(other)) > 1) >= 4
+  expect run.screens.size >= 4 * run.built.song.frames()
+}
+
+test "in a backlog, each job is drawn whole, and each frame has what was painted by then" (
+  seed: u32,
+  voices: Voices,
+  gap: Gap,
+) {
+  run = record_backlog(seed, voices, gap)
+  job_list = run.built.job_list
+  seen = tracer.run(run.built.rom, run.screens.size * cycles_per_frame)
+  expect run.outcome.finishes.map(finish => Int(finish)) == backlog.finishes(seen, job_list.size)
+
+  // What's painted between two jobs' ends is all of the second, and nothing else.
+  var painted = List<Signal>()
+  for signal in seen.signals {
+    match signal.effect {
+      :speaker(_) => {}
+      :paint(_, _) => painted.push(signal)
+      :done(job) => {
+        expected = strokes(job_list[job].shape).map(((ink, at)) => Effect.paint(ink, u16(at)))
+        expect painted.map(each => each.effect) == expected
+        expect painted.all(each => each.cycle > Int(job_list[job].from) * cycles_per_frame)
+        painted.clear()
+      }
+    }
+  }
+
+  expect painted.is_empty()
+  expect run.screens == backlog.frames(seen.signals, run.screens.size)
+  expect run.screens.last() == backlog.final_picture(job_list)
+}
+
+test "a backlog leaves the sound as it was, and then adds only silence" (
+  seed: u32,
+  voices: Voices,
+  gap: Gap,
+) {
+  woven = record_backlog(seed, voices, gap)
+
+  // With no jobs, it's run for just as long.
+  var samples = List<i16>()
+  alone = Program { ..program.build(short_tune(voices), [], gap), frames: woven.built.frames }
+  outcome = play(alone, (_, heard) => samples.extend(heard))
+  expect woven.samples == samples and woven.outcome.readings == outcome.readings
+
+  // The cone takes a few frames to come to rest.
+  expect woven.samples[min(10 * 960, woven.samples.size)..].all(sample => sample == 0)
 }

@@ -3,8 +3,8 @@ import random
 import ./isa { Ink }
 import ./jobs { Area, Point, Shape }
 
-pub type Across = Int where 1 <= it <= 50
-pub type Down = Int where 1 <= it <= 4
+pub type Across = Int where 1 <= it <= 128
+pub type Down = Int where 1 <= it <= 64
 
 pub type Sketch =
   | box(Ink, Point, Across, Down)

@@ -1,0 +1,97 @@
+// Lists of jobs that are more than the computer can keep up with, and plain models of what should
+// come of them.
+import random
+import ./cpu { Signal }
+import ./isa
+import ./jobs { Job }
+import ./screen { Screen }
+import ./sketches { strokes }
+import ./tracer { Trace }
+
+pub type Voices = Int where 1 <= it <= 4
+
+// It lasts for 4 frames, which is much less than the drawing.
+pub fn short_tune(voices: Voices) -> Text {
+  var text = "tempo 1000\n"
+  for voice in 0..voices {
+    text.add("voice v{voice} 30\nv{voice} A{voice + 3} - . E{voice + 3} G5\n")
+  }
+
+  text
+}
+
+// A start and a length. A third of them fill the side, and a third are short.
+fn stretch(edit rng: random.Rng, side: Int) -> (Int, Int) {
+  length = [side, 1 + rng.below(side), 1 + rng.below(17)][rng.below(3)]
+  (rng.below(side - length + 1), length)
+}
+
+// From 20 to 30 jobs of every kind and size, with tight deadlines. Most come in one rush, and the
+// rest long after the tune has ended.
+pub fn job_text(seed: u32) -> Text {
+  var rng = random.new(seed), text = ""
+  for number in 0..20 + rng.below(11) {
+    (x, width) = stretch(edit rng, 128)
+    (y, height) = stretch(edit rng, 64)
+    ink = ["dark", "light", "flip", "flip"][rng.below(4)]
+    kind = rng.below(5)
+    if kind >= 3 {
+      text.add("bitmap b{number}\n")
+      for _ in 0..height {
+        for _ in 0..width {
+          text.push(if rng.below(2) == 1 { '#' } else { '.' })
+        }
+
+        text.add("\n")
+      }
+    }
+
+    shape = match kind {
+      0 => "line {ink} {x} {y} {rng.below(128)} {rng.below(64)}"
+      1 | 2 => "box {ink} {x} {y} {width} {height}"
+      3 => "sprite {ink} b{number} {x} {y}"
+      else => "stamp b{number} {x} {y}"
+    }
+
+    from = if rng.below(5) == 0 { 15 + rng.below(10) } else { rng.below(4) }
+    text.add("job j{number} from {from} by {from + 1 + rng.below(4)} {shape}\n")
+  }
+
+  text
+}
+
+// The cycle at which each job signaled that it was done, which it has to do exactly once.
+pub fn finishes(seen: Trace, count: Int) -> List<Int> {
+  done = seen.signals.filter(signal => signal.effect is :done(_))
+  expect done.size == count
+  List.filled_by(count, job => {
+    (done.first_where(signal => signal.effect == :done(u16(job)))
+      else panic("job {job} isn't done")).cycle
+  })
+}
+
+fn paint(edit shown: Screen, ink: isa.Ink, at: Int) {
+  shown.pixels[at] = ink == :dark or (ink == :flip and not shown.pixels[at])
+}
+
+// Each frame has what was painted by the time it's shown.
+pub fn frames(signals: [Signal], count: Int) -> List<Screen> {
+  var shown = Screen {}, all = List<Screen>()
+  for signal in signals {
+    while all.size < count and signal.cycle > all.size * 96_000 { all.push(shown) }
+    if signal.effect is :paint(ink, at) { paint(edit shown, ink, at) }
+  }
+
+  all.grow_to(count, shown)
+  all
+}
+
+// What there would be on the screen if no job were hurried.
+pub fn final_picture(job_list: [Job]) -> Screen {
+  var shown = Screen {}
+  for job in job_list.sorted_by(each => each.from) {
+    for (ink, at) in strokes(job.shape) { paint(edit shown, ink, at) }
+  }
+
+  shown
+}
