@@ -157,3 +157,70 @@ test "a backlog leaves the sound as it was, and then adds only silence" (
   // The cone takes a few frames to come to rest.
   expect woven.samples[min(10 * 960, woven.samples.size)..].all(sample => sample == 0)
 }
+
+// A job is as urgent as any that has to be painted over it, or over one of those.
+fn urgencies(job_list: [Job]) -> List<u16> {
+  var urgency = job_list.map(job => job.deadline)
+  for _ in job_list {
+    for i, under in job_list {
+      for j, over in job_list {
+        (a, b) = (under.shape.area(), over.shape.area())
+        is_shared = max(a.left, b.left) <= min(a.right, b.right)
+          and max(a.top, b.top) <= min(a.bottom, b.bottom)
+        if is_shared and (under.from, i) < (over.from, j) {
+          urgency[i] = min(urgency[i], urgency[j])
+        }
+      }
+    }
+  }
+
+  urgency
+}
+
+// Runs the cartridge's bytes, and compares when each job ran with the plan, and with README.md's
+// rule.
+fn expect_run_as_planned(built: Program) {
+  job_list = built.job_list
+  seen = tracer.run(built.rom, built.frames * cycles_per_frame)
+  finishes = backlog.finishes(seen, job_list.size)
+  order = List.filled_by(job_list.size, at => at).sorted_by(at => finishes[at])
+  times =
+    List.filled_by(order.size, rank => (seen.starts[rank], seen.gap_at(finishes[order[rank]])))
+  expect built.plan.order == order and built.plan.times == times
+
+  urgency = urgencies(job_list)
+  var free = 0
+  for rank, (first, last) in times {
+    // The drawing looks at the clock 2 cycles into a gap.
+    waiting = order[rank..].map(at => {
+      (seen.gaps.partition_point(gap => gap.start + 2 < Int(job_list[at].from) * 96_000), at)
+    })
+
+    expect first == max(free, waiting.map(job => job.0).min() else 0)
+    ready = waiting.filter(job => job.0 <= first).map(job => job.1)
+    expect ready.min_by(at => (urgency[at], job_list[at].from, at)) == order[rank]
+    free = last + 1
+  }
+
+  drawn_by = if free == 0 { 0 } else { seen.gaps[free - 1].end.ceil_div(96_000) }
+  expect built.frames == max(built.song.frames(), drawn_by + 1)
+}
+
+test "in a backlog, each job runs just when it was planned to, the most urgent first" (
+  seed: u32,
+  voices: Voices,
+  gap: Gap,
+) {
+  expect_run_as_planned(program.build(short_tune(voices), jobs.parse(backlog.job_text(seed)), gap))
+}
+
+test "a few jobs run just when they were planned to" (voices: Voices, wishes: Wishes, gap: Gap) {
+  expect_run_as_planned(program.build(short_tune(voices), jobs_for(wishes), gap))
+}
+
+test "a job starts when it was planned to, wherever in a slot its frame is shown" {
+  job_list = jobs.parse("job a from 1 by 2 line dark 0 0 9 3\njob b from 2 by 3 box dark 0 0 2 2")
+  for gap in 16..=255 {
+    expect_run_as_planned(program.build(short_tune(1), job_list, gap))
+  }
+}

@@ -4,7 +4,7 @@ import ./cpu
 import ./drawing
 import ./isa { cycles_per_frame }
 import ./jobs { Job }
-import ./schedule { Task }
+import ./schedule { Schedule, Task }
 import ./score { Cue }
 import ./slots
 import ./sound_loop { Gap }
@@ -22,6 +22,7 @@ pub data Program {
   gap: Gap,
   rom: List<u8>,
   pace: Pace,
+  plan: Schedule,
   cues: List<List<Cue>>,  // For each voice
   frames: Int,            // Enough to hear the whole tune, and to see every job finished
 } where pace.update == sound_loop.update_cycles and pace.gap == gap
@@ -78,7 +79,7 @@ pub fn build(song: Tune, job_list: [Job], gap: Gap) -> Program {
 
   rom[..cpu.header_size].copy_from(cpu.header(u16(sound_start), u16(drawing_start), registers))
   last_drawn = (plan.gaps * sound_loop.slot_cycles(gap)).ceil_div(cycles_per_frame)
-  Program { song, job_list, gap, rom, pace, cues, frames: max(song.frames(), last_drawn + 1) }
+  Program { song, job_list, gap, rom, pace, plan, cues, frames: max(song.frames(), last_drawn + 1) }
 }
 
 // Every program is checked here before it runs, so a slip in the padding can't sour a note.

@@ -6,8 +6,9 @@ import ./sound_loop { Gap, slot_cycles, update_cycles }
 
 pub data Task { from: u16, deadline: u16, area: Area, gaps: Int }
 
-// `order` has each task's position. The last of them ends within `gaps` gaps of the start.
-pub data Schedule { order: List<Size>, gaps: Int }
+// `order` has each task's position, and `times` has the first and last gap of each, in that order.
+// The last of them ends within `gaps` gaps of the start.
+pub data Schedule { order: List<Size>, times: List<(Int, Int)>, gaps: Int }
 
 // The first gap whose first instruction finds that the frame has been shown.
 fn first_gap(frame: u16, gap: Gap) -> Int {
@@ -37,15 +38,16 @@ pub fn plan(tasks: [Task], gap: Gap) -> Schedule {
   waiting.sort_by(at => tasks[at].from)
   urgency = urgencies(tasks, waiting)
 
-  var order = List<Size>(), now = 0
+  var order = List<Size>(), times = List<(Int, Int)>(), now = 0
   while waiting.first() is some(earliest) {
     now = max(now, first_gap(tasks[earliest].from, gap))
     ready = waiting.partition_point(at => first_gap(tasks[at].from, gap) <= now)
     choice = waiting[..ready].find_min_by(at => urgency[at]) else panic("the earliest is ready")
     next = waiting.remove(choice)
     order.push(next)
+    times.push((now, now + tasks[next].gaps - 1))
     now += tasks[next].gaps
   }
 
-  Schedule { order, gaps: now }
+  Schedule { order, times, gaps: now }
 }

@@ -3,15 +3,20 @@ fn task(from: u16, deadline: u16, left: jobs.X, right: jobs.X, gaps: Int = 100) 
   Task { from, deadline, area: Area { left, top: 0, right, bottom: 0 }, gaps }
 }
 
-expect plan([], 39) == Schedule { order: [], gaps: 0 }
+expect plan([], 39) == Schedule { order: [], times: [], gaps: 0 }
 
 test "the most urgent goes first, and a tie goes to the first that's listed" {
   expect plan([task(0, 9, 0, 0), task(0, 2, 1, 1), task(0, 9, 2, 2), task(0, 2, 3, 3)], 39)
-    == Schedule { order: [1, 3, 0, 2], gaps: 400 }
+    == Schedule {
+      order: [1, 3, 0, 2],
+      times: [(0, 99), (100, 199), (200, 299), (300, 399)],
+      gaps: 400,
+    }
 }
 
 test "a task that can't begin yet holds nothing up" {
-  expect plan([task(4, 5, 0, 0), task(0, 9, 1, 1)], 39) == Schedule { order: [1, 0], gaps: 6100 }
+  expect plan([task(4, 5, 0, 0), task(0, 9, 1, 1)], 39)
+    == Schedule { order: [1, 0], times: [(0, 99), (6000, 6099)], gaps: 6100 }
 }
 
 test "a task that's ready just in time is taken" {

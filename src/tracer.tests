@@ -8,6 +8,7 @@ pub data Span { start: Int, end: Int }
 pub data Trace {
   signals: List<Signal> = [],
   gaps: List<Span> = [],    // From each swap that enters the drawing to the one that leaves it
+  starts: List<Int> = [],   // The gaps in which the drawing found that a frame had come
   loads: Set<Int> = Set(),  // The addresses that the sound loop loaded words from
 }
 
@@ -20,7 +21,9 @@ pub fn run(rom: [u8], cycles: Int) -> Trace {
       seen.loads.add(Int(processor.registers[base]) + offset)
     }
 
+    next = processor.pc + op.size()
     processor.execute(op, rom, edit seen.signals)
+    if op is :reached(_, _) and processor.pc != next { seen.starts.push(seen.gaps.size) }
     if op is not :swap(_) { continue }
     if gap_start.take() is some(start) {
       seen.gaps.push(Span { start, end: processor.cycles })
@@ -30,3 +33,6 @@ pub fn run(rom: [u8], cycles: Int) -> Trace {
     }
   }
 }
+
+// The gap in which an instruction ended, if it did so at this cycle.
+pub fn Trace.gap_at(self, cycle: Int) -> Int { @gaps.partition_point(gap => gap.end < cycle) }
