@@ -1,5 +1,7 @@
 // These tests run the real main on a simulated machine.
 import server/scenarios { CommandResult, read_file, read_file_bytes, run_command, write_file }
+import ./backlog { Voices }
+import ./tracer { Trace }
 import ./viewer
 
 const short_tune = "tempo 750\nvoice lead 50\nvoice bass 25\nlead A5 - C6\nbass A3 - -\n"
@@ -98,6 +100,95 @@ test "each late job is reported with the cycles it lacked" with scenarios {
       "big       4     3   4     5          51328",
       "stuck     5     4   5     6          20323",
     ]
+  })
+}
+
+// Runs the command, and then runs the program.bin that it saved, for as long as its sound lasts.
+fn play_and_replay(tune_text: Str, job_text: Str, gap: Gap) -> (CommandResult, Trace) {
+  write_file("tune", tune_text)
+  write_file("jobs", job_text)
+  ran = run_command("tune jobs -o o --gap {gap}")
+  expect ran.exit_code == 0 and ran.stderr == ""
+  samples = (saved("o/sound.wav").size - 44) / 2
+  (ran, tracer.run(saved("o/program.bin"), samples * 100))
+}
+
+fn expect_jobs_reported(job_text: Str, ran: CommandResult, seen: Trace) {
+  job_list = jobs.parse(job_text)
+  var late = List<Text>(), rows = List<Text>()
+  for at, finish in backlog.finishes(seen, job_list.size) {
+    job = job_list[at]
+    due = Int(job.deadline) * 96_000
+    frame = (finish + 95_999) / 96_000
+    lacked = seen.gaps.sum(gap => max(min(gap.end, finish) - max(gap.start, due), 0))
+    rows.push(
+      "{job.name} {job.line} {job.from} {job.deadline} {frame} {if finish > due { "{lacked}" } else { "-" }}"
+    )
+    if finish > due {
+      cycles = if lacked == 1 { "1 cycle" } else { "{lacked.with_commas()} cycles" }
+      late.push(
+        "Late     {job.name} (line {job.line}) lacked {cycles}: due in frame {job.deadline}, done in frame {frame}"
+      )
+    }
+  }
+
+  expect ran.stdout.lines()[3]
+    == "Drawing  {job_list.size.with_noun("job", "jobs")}, {late.size} late"
+  expect ran.stdout.lines()[4..].join("\n") == late.join("\n")
+  report_text = read_file("o/report.txt") else panic("the report wasn't saved")
+  expect report_text.starts_with(ran.stdout)
+  expect report_text.lines().last_items(rows.size).map(row => row.words().list().join(" ")) == rows
+}
+
+test "a backlog's report says what the saved cartridge really does" (
+  seed: u32,
+  voices: Voices,
+  gap: Gap,
+) with scenarios {
+  with_tool(() => {
+    (ran, seen) = play_and_replay(backlog.short_tune(voices), backlog.job_text(seed), gap)
+    expect_jobs_reported(backlog.job_text(seed), ran, seen)
+  })
+}
+
+test "a job that's done on the very cycle of its deadline is on time, and one cycle later isn't"
+    with scenarios {
+  with_tool(() => {
+    job_text = "job just from 2 by 3 box dark 0 0 60 36\njob over from 36 by 37 box flip 0 0 60 36"
+    (ran, seen) = play_and_replay(short_tune, job_text, 18)
+    expect backlog.finishes(seen, 2) == [3 * 96_000, 37 * 96_000 + 1]
+    expect ran.stdout.lines()[3..] == [
+      "Drawing  2 jobs, 1 late",
+      "Late     over (line 2) lacked 1 cycle: due in frame 37, done in frame 38",
+    ]
+
+    expect_jobs_reported(job_text, ran, seen)
+  })
+}
+
+test "a backlog's film and sound are those of the saved cartridge" (
+  seed: u32,
+  voices: Voices,
+  gap: Gap,
+) with scenarios {
+  with_tool(() => {
+    (_, seen) = play_and_replay(backlog.short_tune(voices), backlog.job_text(seed), gap)
+    film_frames = viewer.frames(saved("o/frames.gif"))
+    expect film_frames == backlog.frames(seen.signals, film_frames.size)
+    expect film_frames.last() == backlog.final_picture(jobs.parse(backlog.job_text(seed)))
+
+    var cone = speaker.Speaker(), samples = List<i16>()
+    for frame in 0..film_frames.size {
+      first = seen.signals.partition_point(signal => signal.cycle <= frame * 96_000)
+      for signal in seen.signals[first..] {
+        if signal.cycle > (frame + 1) * 96_000 { break }
+        if signal.effect is :speaker(is_on) { cone.set(signal.cycle - frame * 96_000, is_on) }
+      }
+
+      samples.extend(cone.end_frame())
+    }
+
+    expect saved("o/sound.wav") == wav.header(48_000, u32(samples.size)) + wav.data(samples)
   })
 }
 
