@@ -1,6 +1,7 @@
 // These tests run the real main on a simulated machine.
 import server/scenarios { CommandResult, read_file, read_file_bytes, run_command, write_file }
 import ./backlog { Voices }
+import ./cpu
 import ./tracer { Trace }
 import ./viewer
 
@@ -189,6 +190,60 @@ test "a backlog's film and sound are those of the saved cartridge" (
     }
 
     expect saved("o/sound.wav") == wav.header(48_000, u32(samples.size)) + wav.data(samples)
+  })
+}
+
+const note_names: List<Text> = ["Cb0", "E1", "A2", "F#3", "C4", "Bb5", "C7"]
+
+type NoteChoice = Int where 0 <= it < 7
+type Part { pulse: tune.Pulse, notes: [NoteChoice; 2] }
+type Band = List<Part> where 1 <= it.size <= 4
+
+// The cycles at which a voice's waves begin, in the passes after `start` and before `end`.
+fn wave_starts(levels: [cpu.Signal], voice: Int, voices: Int, start: Int, end: Int) -> List<Int> {
+  var found = List<Int>()
+  for pass in start + 1..end {
+    (before, now) = (levels[(pass - 1) * voices + voice], levels[pass * voices + voice])
+    if before.effect == :speaker(false) and now.effect == :speaker(true) { found.push(now.cycle) }
+  }
+
+  found
+}
+
+test "the reported pitches are those that the saved cartridge plays" (
+  parts: Band,
+  seed: u32,
+  gap: Gap,
+) with scenarios {
+  var text = "tempo 100\n"
+  for voice, part in parts {
+    text.add(
+      "voice v{voice} {part.pulse}\nv{voice} {note_names[part.notes[0]]} {note_names[part.notes[1]]}\n"
+    )
+  }
+
+  with_tool(() => {
+    (_, seen) = play_and_replay(text, backlog.job_text(seed), gap)
+    levels = seen.signals.filter(signal => signal.effect is :speaker(_))
+    report_text = read_file("o/report.txt") else panic("the report wasn't saved")
+    rows = report_text.lines().map(row => row.words().list().join(" "))
+    period = parts.size * (25 + gap)
+    for voice, part in tune.parse(text).voices {
+      for step, note in part.notes {
+        // A step lasts for 720,000 cycles, and a note for seven eighths of that.
+        start = step * 720_000
+        waves = wave_starts(levels, voice, parts.size, start / period, (start + 630_000) / period)
+        var measured = "too short -"
+        if waves.size >= 2 {
+          hz = F64((waves.size - 1) * 4_800_000) / F64(waves[waves.size - 1] - waves[0])
+          cents = 1200.0 * (hz / note.hz()).log2()
+          measured =
+            "{hz.to_fixed(2)} {if cents < 0.0 { "-" } else { "+" }}{cents.abs().to_fixed(1)}"
+        }
+
+        expect rows.has("v{voice} {step} {note.name} {note.hz().to_fixed(2)} {measured}")
+      }
+    }
   })
 }
 

@@ -87,6 +87,15 @@ test "a tune's cartridges have the same music, whatever the jobs" (
   for address in loads { expect woven.rom.le16(address) == alone.rom.le16(address) }
 }
 
+test "a note that outlasts its timer goes on without a break" {
+  built = build(tune.parse("tempo 20\nvoice v 50\nv A4"), [], 16)
+  cue = built.cues[0][0]
+  expect cue.end > 65_535
+  for pass, signal in signals_of(built, cue.end) {
+    expect signal.effect == :speaker((pass + 1) * cue.step % 65_536 < 32_768)
+  }
+}
+
 test "a voice stays silent after its last note" {
   signals = signals_of(build(tune.parse("tempo 1000\nvoice v 50\nv A4"), [], 16), 140_000)
   expect signals[1600..].all(signal => signal.effect == :speaker(false))

@@ -33,6 +33,42 @@ test "no other step is nearer to a note's pitch" (period: Period) {
   }
 }
 
+test "every note, in every loop, gets the nearest step or is refused as too high" {
+  for key in -58..=63 {  // From Cb0 to B#9
+    voice = Voice {
+      name: "v",
+      pulse: 50,
+      notes: [Note { name: "n", key, start: 0, end: 1, line: 1 }],
+    }
+
+    for slot in 25 + 16..=25 + 255 {
+      for voices in 1..=4 {
+        exact = 440.0 * 2.0.pow(F64(key) / 12.0) * 65_536.0 * F64(voices * slot) / 4_800_000.0
+        found = cues(voice, 120, u16(voices * slot)) catch _ { List<Cue>() }
+        expect found.is_empty() == (exact >= 32_768.5)
+        for cue in found { expect (F64(cue.step) - exact).abs() <= 0.5 }
+      }
+    }
+  }
+}
+
+type Steps = Int where 0 <= it <= 2000
+
+test "a note starts on its beat, and stops an eighth of a step early" (
+  tempo: Tempo,
+  period: Period,
+  rests: Steps,
+  holds: Steps,
+) {
+  note = Note { name: "A4", key: 0, start: rests, end: rests + 1 + holds, line: 1 }
+  found = cues(Voice { name: "v", pulse: 50, notes: [note] }, tempo, period)
+  step_passes = 15.0 / F64(tempo) * 4_800_000.0 / F64(period)
+
+  // Each is rounded down to a whole pass. The margin is for this test's floats.
+  expect -0.001 < F64(note.start) * step_passes - F64(found[0].start) < 1.0
+  expect -0.001 < (F64(note.end) - 0.125) * step_passes - F64(found[0].end) < 1.0
+}
+
 test "a note above half of the loop's rate is refused" {
   expect cues_of("D7", period: 1000).size == 1
   expect cues_of("D#7", period: 1000) fails Mistake { line: 2, .. }
