@@ -247,6 +247,29 @@ test "the reported pitches are those that the saved cartridge plays" (
   })
 }
 
+test "the saved listing has all of the saved cartridge's code" (seed: u32, gap: Gap)
+    with scenarios {
+  with_tool(() => {
+    write_file("jobs", backlog.job_text(seed))
+    expect run_command("tune jobs -o o --gap {gap}").exit_code == 0
+    rom = saved("o/program.bin")
+    listed = read_file("o/program.txt") else panic("the listing wasn't saved")
+
+    // The code begins with the sound loop, and goes on to the end.
+    var address = Int(rom.load_le16(0))
+    for line in listed.lines()[1..] {
+      if line.is_empty() { continue }
+      expect line[..4].parse_digits(16) == address
+      for byte in line[6..22].words() {
+        expect byte.parse_digits(16) == Int(rom[address])
+        address += 1
+      }
+    }
+
+    expect address == rom.size
+  })
+}
+
 test "a mistake in the inputs is named, and nothing is saved" with scenarios {
   with_tool(() => {
     write_file("bad", "voice v 50\nv C4 X")

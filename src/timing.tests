@@ -45,6 +45,21 @@ test "the sound loop can't read what the drawing writes" {
   expect not is_accepted([:add(0, 24), :wait(2)], [:wait(4)])
 }
 
+test "the sound loop can't paint, or finish a job" {
+  longer = Pace { period: 19, update: 12, gap: 7 }
+  expect check(cartridge([:wait(9)], [:wait(4)]), longer) succeeds
+  op: Op = each(:paint(:dark, 0), :done(0))
+  expect check(cartridge([op, :wait(u8(9 - op.cycles()))], [:wait(4)]), longer) fails Fault {
+    address: 68,
+  }
+}
+
+test "the drawing can't start inside the sound loop" {
+  var rom = cartridge([:wait(4)], [:wait(4)])
+  rom.store_le16(2, 70)
+  expect check(rom, pace) fails Fault { address: 70 }
+}
+
 test "code that never swaps, or leaves the cartridge, is refused" {
   distance = each(i16(-3), i16(-500), i16(500))
   expect not is_accepted([:wait(4)], [:jump(distance), :wait(2)])
