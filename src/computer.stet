@@ -69,7 +69,6 @@ fn run_gap(edit processor: Cpu, chart: Chart, rom: [u8], edit signals: List<Sign
   loop {
     invariant chart.place_at(processor.pc) == :drawing(processor.cycles - old processor.cycles)
     invariant speaker_signals(signals) == speaker_signals(old signals)
-    invariant is_faithful(processor, rom)
     invariant signals == old signals + machine.signals(rom, old processor.cycles, processor.cycles)
     decreases end - processor.cycles
 
@@ -90,8 +89,6 @@ pub fn Computer.run_pass(edit self, edit signals: List<Signal>) {
   spec end = @cpu.cycles + @chart.pace.period
   loop {
     invariant @chart.place_at(@cpu.pc) == :sound(@cpu.cycles - old @cpu.cycles)
-    invariant @chart.place_at(@cpu.link) == :drawing(0)
-    invariant is_faithful(@cpu, @rom)
     invariant signals == old signals + machine.signals(@rom, old @cpu.cycles, @cpu.cycles)
     decreases end - @cpu.cycles
 

@@ -42,17 +42,11 @@ pub fn play<E>(built: Program, present: fn(Screen, [i16]) fails E) -> Outcome {
     shown = canvas
     start = frame * cycles_per_frame
     end = start + cycles_per_frame
-    while computer.cpu.cycles < end {
-      invariant computer.rom == built.rom and are_real(built.rom, signals, finishes)
-
-      computer.run_pass(edit signals)
-    }
+    while computer.cpu.cycles < end { computer.run_pass(edit signals) }
 
     // The last pass may have run on into the next frame, which gets the rest of its signals.
     due = signals.partition_point(signal => signal.cycle <= end)
     for signal in signals[..due] {
-      invariant are_real(built.rom, signals, finishes)
-
       match signal.effect {
         :speaker(is_on) => {
           cone.set(signal.cycle - start, is_on)

@@ -89,6 +89,7 @@ fn job_drawn(built: Program, outcome: Outcome, at: Size) -> Drawn {
   claim (result.lacked is none) == (result.frame <= result.job.deadline)
   claim if result.lacked is some(cycles) { 1 <= cycles <= finish - due }
 
+  // This is what ties the formula for the gaps to the processor.
   proof lateness.counts_real_cycles(built.rom, due, finish, built.gap)
   Drawn {
     job: built.job_list[at],

@@ -65,7 +65,7 @@ spec fn are_in_step(a: Cartridge, b: Cartridge, first: State, second: State) -> 
     and same_voices(first, second)
 }
 
-// How the speaker was last set, and when, if that's the last thing that happened.
+// What the last instruction set the speaker to, if it did.
 spec fn level(state: State) -> Bool? {
   if state.effect is some(:speaker(is_on)) { is_on } else { none }
 }
@@ -109,6 +109,9 @@ proof fn keep_in_step(a: Cartridge, b: Cartridge, cycle: Size) {
 
   if cycle == 0 { return }
   keep_in_step(a, b, cycle - 1)
+
+  // Each is on its own chart, so either both run the same instruction of sound next, or neither
+  // does.
   slots.stays_on_time(a.chart, a.rom, cycle - 1)
   slots.stays_on_time(b.chart, b.rom, cycle - 1)
   first_before = after(a.rom, cycle - 1)

@@ -43,7 +43,7 @@ spec fn is_urgent_enough(tasks: [Task], urgency: [u16], under: Int, over: Int) -
     and (not share_a_pixel(tasks, under, over) or urgency[under] <= urgency[over])
 }
 
-// Nothing in `later` should have been painted under this task.
+// Painting `at` and then `later` leaves the same picture as if neither were hurried.
 spec fn may_precede(tasks: [Task], at: Int, later: Int) -> Bool {
   not share_a_pixel(tasks, at, later) or comes_before(tasks, at, later)
 }
@@ -67,12 +67,6 @@ fn urgencies(tasks: [Task], painting_order: [Size]) -> List<u16> {
     }
 
     for seen, over in painting_order[rank + 1..] {
-      invariant every j in rank + 1..painting_order.size {
-        every i in rank + 1..j {
-          is_urgent_enough(tasks, urgency, painting_order[i], painting_order[j])
-        }
-      }
-
       invariant every j in rank + 1..rank + 1 + seen {
         is_urgent_enough(tasks, urgency, under, painting_order[j])
       }

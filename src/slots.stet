@@ -107,9 +107,7 @@ pub proof fn stays_on_time(chart: Chart, rom: [u8], cycle: Int) {
   claim is_on_time(chart, after(rom, cycle))
   decreases cycle
 
-  if cycle == 0 {
-    prove chart.is_right_at(chart.loop_start)
-  } else {
+  if cycle > 0 {
     stays_on_time(chart, rom, cycle - 1)
     before = after(rom, cycle - 1)
     if before.is_drawing {
@@ -143,6 +141,8 @@ proof fn turn_at(chart: Chart, rom: [u8], cycle: Size) {
     offset_before(sound_due(chart, state), sound_due(chart, state) - cycle, chart.pace.slot())
   } else {
     sound_step(chart, rom, state)
+
+    // An instruction of the sound loop ends by the start of its slot's gap.
     offset_moves(start, cycle - start, chart.pace.slot())
   }
 }
