@@ -75,18 +75,37 @@ exactly. The quicker arm of every branch is padded to match the slower.
 ## What's proved, checked and tested
 
 Before a program runs, a timing check follows its bytes. That the tool's own programs pass is
-checked on every run, and tested. For any bytes that pass, it's **proved** that:
+**checked on every run**, and so is that every job finishes. The proofs refer to src/machine.stet, a
+plain definition of what a cartridge's bytes do, which takes each instruction's encoding and cost
+from src/isa.stet. For any bytes that pass the check, it's **proved** that:
 
+- The computer does what those bytes say. It sets the speaker, paints and finishes jobs just as the
+  plain machine would, at the same cycles. That program.bin holds the bytes that were run, and how
+  the speaker and the screen respond, are only tested.
 - Every pass of the sound loop ends, and takes exactly the same number of cycles, whichever way its
   branches go. So does every gap.
-- A piece of drawing never changes a voice's registers or sets the speaker, and no instruction of
-  the sound loop depends on the drawing's registers.
+- Drawing never changes the sound. Two cartridges set the speaker the same way at the same cycles,
+  pass after pass, whatever they draw, if they have the same gaps and sound loop, and their voices
+  start alike and load the same notes. That the tool's cartridges for one tune and `--gap` meet
+  those conditions, whatever the jobs, is only tested.
+- A job's recorded finish is a cycle at which the cartridge signaled that it was done. It's called
+  late exactly when that's after its deadline, and then the cycles it lacked are just those that
+  the processor spent drawing in between, and at least one. That a job signals only once, after its
+  last pixel, and putting these numbers into the report's lines, are only tested.
 
-It's also proved that, given the cycle at which a job finished, it's called late exactly when that's
-after its deadline, and that the cycles it lacked are counted exactly. Recording that cycle, and
-printing the report, are only tested. And every instruction is proved to read back from its bytes.
+It's also proved that every instruction reads back from its bytes, and has no other spelling. And
+the schedule is proved to have each job exactly once, and to keep those whose rectangles overlap in
+order. That a shape stays inside its rectangle, and that the cartridge follows the schedule, are
+only tested.
 
-That every job finishes is checked on every run. The rest is only **tested**, mostly against plain
-models on generated inputs: that the sound is the same, sample for sample, whatever is drawn; that
-notes get the nearest pitch and are measured rightly; that shapes have the right pixels and order;
-and the file formats.
+The rest is only **tested**, mostly against plain models on generated inputs. Those include backlogs
+of 20 to 30 jobs, up to the size of the screen, that overlap, run late and outlast the tune.
+
+- Each job paints the right pixels, in the gaps that were planned for it, with the most urgent
+  first, and the final picture is as if none had been hurried.
+- The sound is the same, sample for sample, whatever is drawn.
+- Every note gets the nearest pitch that its counter allows, and starts and stops on time.
+- When the saved program.bin is run again from its bytes, it gives the report's late jobs and
+  measured pitches, the WAV's samples and every pixel of every frame of the GIF. The listing has
+  its code. The speaker's filter is only tested on fixed inputs, as are reading tunes and jobs, and
+  refusing them.

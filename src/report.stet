@@ -85,7 +85,7 @@ fn job_drawn(built: Program, outcome: Outcome, at: Size) -> Drawn {
     cycles == machine.cycles_drawing(built.rom, due, finish)
   }
 
-  // No job is called late though it was seen in time, or is said to have lacked nothing.
+  // A late job is never said to be done in the frame that it was due in, or to have lacked nothing.
   claim (result.lacked is none) == (result.frame <= result.job.deadline)
   claim if result.lacked is some(cycles) { 1 <= cycles <= finish - due }
 
