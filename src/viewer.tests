@@ -1,5 +1,4 @@
 // Plays a GIF back as the standard describes it, sharing no code with the writer.
-import arrays
 import cursor
 import cursor/low_bits
 import ./screen { Screen }
@@ -41,9 +40,9 @@ fn read_blocks(edit input: cursor.Cursor) -> List<u8> {
 
 // Lays a picture over the screen. Each pixel of the screen has to be a square of 4 by 4 in it.
 fn read_picture(edit input: cursor.Cursor, is_dark: [Bool; 2], edit shown: Screen) {
-  place = [input.le16(), input.le16(), input.le16(), input.le16()]
+  place = [Int(input.le16()), Int(input.le16()), Int(input.le16()), Int(input.le16())]
   expect place.all(n => n % 4 == 0)
-  [left, top, width, height] = arrays.map(place, n => Int(n))
+  [left, top, width, height] = place
   expect left + width <= 512 and top + height <= 256
   expect input.bytes(2) == [0, 2]  // It has no colors of its own, and isn't interlaced.
 
