@@ -286,6 +286,15 @@ test "a mistake in the inputs is named, and nothing is saved" with scenarios {
   })
 }
 
+test "a note that the speaker can't play is refused, though the loop is quick enough"
+    with scenarios {
+  with_tool(() => {
+    write_file("high", "voice v 50\nv C#9\nv A9")
+    expect run_command("high -o o")
+      == refused("high:3: A9 is too high for the speaker, which plays up to 9000 Hz")
+  })
+}
+
 test "a wrong option or a missing file exits with 2" with scenarios {
   with_tool(() => {
     expect run_command("x -o o")
