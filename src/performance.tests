@@ -1,9 +1,11 @@
 import ./backlog { Voices }
 import ./cpu { Effect }
+import ./ear
 import ./jobs { Job }
 import ./score
 import ./sketches { Sketch, strokes }
 import ./sound_loop { Gap }
+import ./source { Mistake }
 import ./tracer
 import ./tune
 
@@ -57,6 +59,34 @@ fn record(song: tune.Tune, job_list: [Job], gap: Gap) -> Recording {
   })
 
   Recording { built, outcome, screens, samples }
+}
+
+type Key = Int where -58 <= it <= 63  // From Cb0 to B#9
+
+// A note brings overtones with it, and a slow loop whines, but those are all above it. A louder
+// tone below it would be heard in its place. score.tests says which notes may be refused.
+fn expect_heard_or_refused(key: Key, voices: Voices, pulse: tune.Pulse, gap: Gap) {
+  var band = List.filled(voices, tune.Voice { name: "v", pulse, steps: 1 })
+  band[0].notes.push(tune.Note { name: "n", key, start: 0, end: 1, line: 1 })
+  run = record(tune.Tune { tempo: 30, voices: band }, [], gap) catch Mistake(_) { return }
+  reported = run.outcome.readings[0][0].hz() else panic("the note is long enough")
+
+  // The cone has settled after 3 frames. The margin is a quarter tone, and the ear's own.
+  margin = 0.03 * reported + 2.0 * ear.hz_per_line
+  expect (ear.loudest_hz(run.samples[3 * 960..], reported + margin) - reported).abs() <= margin
+}
+
+test "every note that's accepted is heard at its reported pitch" {
+  expect_heard_or_refused(each(-58..=63), each(1, 4), 50, 39)
+}
+
+test "a note that's accepted is heard at its reported pitch, in any loop" (
+  key: Key,
+  voices: Voices,
+  pulse: tune.Pulse,
+  gap: Gap,
+) {
+  expect_heard_or_refused(key, voices, pulse, gap)
 }
 
 test "the sound is the same, sample for sample, whatever is drawn" (
