@@ -13,13 +13,13 @@
 3. Every late job is reported with the cycles it lacked, and no job that was on time is called late.
 4. Every job is drawn in full, however late, and hurrying one never changes the final picture.
 5. A note is as near to its pitch as the voice's counter allows, and the error that's reported is
-   the one that came out of the speaker.
+   the one that came out of the speaker. A note that's accepted can be heard at that pitch.
 
 ## Other rules
 - A note stops an eighth of a step early, so that a repeated note is heard twice.
 - A note's pulse is widened if its voice's counter could step over it.
-- A note above half of the loop's rate is refused, and so is a program that doesn't fit in a
-  cartridge. Nothing is saved after a refusal.
+- A note is refused if it's above the speaker's 9,000 Hz or half of the loop's rate, and so is a
+  program that doesn't fit in a cartridge. Nothing is saved after a refusal.
 - A pitch is measured from the first and last waves that begin in the note, so it can be off by one
   pass of the loop over that span. A note without one whole wave is reported as too short.
 - The report counts a voice's steps from 0.

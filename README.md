@@ -40,7 +40,7 @@ option or a file that it can't read or write.
     lead E5 - B4 C5 | D5 - . .
     bass E2 - E3 -  | G#2 - Bb2 -
 
-A line that begins with a voice's name adds steps to it. A step is a note from octave 0 to 9, `-`
+A line that begins with a voice's name adds steps to it. A step is a note from C0 to C#9, `-`
 to hold what came before, or `.` to rest. Bar lines are ignored.
 
 ## Jobs
@@ -104,8 +104,8 @@ of 20 to 30 jobs, up to the size of the screen, that overlap, run late and outla
 - Each job paints the right pixels, in the gaps that were planned for it, with the most urgent
   first, and the final picture is as if none had been hurried.
 - The sound is the same, sample for sample, whatever is drawn.
-- Every note gets the nearest pitch that its counter allows, and starts and stops on time.
+- Every note gets the nearest pitch that its counter allows, and starts and stops on time. Played
+  alone, it's heard at its reported pitch, and no lower tone is louder.
 - When the saved program.bin is run again from its bytes, it gives the report's late jobs and
   measured pitches, the WAV's samples and every pixel of every frame of the GIF. The listing has
-  its code. The speaker's filter is only tested on fixed inputs, as are reading tunes and jobs, and
-  refusing them.
+  its code. Reading tunes and jobs, and refusing them, are only tested on fixed inputs.

@@ -4,6 +4,7 @@
 // the counter is below a width, so the step sets its pitch, and the width its tone.
 import ./isa { clock_hz }
 import ./source { Mistake }
+import ./speaker
 import ./tune { Note, Tempo, Voice }
 
 const counter_range = 65_536
@@ -34,6 +35,14 @@ fn nearest_step(hz: F64, period: u16) -> u16? {
 
 pub fn cues(voice: Voice, tempo: Tempo, period: u16) -> List<Cue> {
   voice.notes.map(note => {
+    // The loop folds a note's overtones down to lower tones, which would be heard in its place.
+    if note.hz() > speaker.cutoff_hz {
+      fail Mistake {
+        line: note.line,
+        message: "{note.name} is too high for the speaker, which plays up to {speaker.cutoff_hz} Hz",
+      }
+    }
+
     step = nearest_step(note.hz(), period) else fail Mistake {
       line: note.line,
       message: "{note.name} is too high for a loop of {period} cycles. Try fewer voices or a shorter gap",

@@ -45,7 +45,7 @@ test "every note, in every loop, gets the nearest step or is refused as too high
       for voices in 1..=4 {
         exact = 440.0 * 2.0.pow(F64(key) / 12.0) * 65_536.0 * F64(voices * slot) / 4_800_000.0
         found = cues(voice, 120, u16(voices * slot)) catch _ { List<Cue>() }
-        expect found.is_empty() == (exact >= 32_768.5)
+        expect found.is_empty() == (exact >= 32_768.5 or key > 52)  // That key is C#9.
         for cue in found { expect (F64(cue.step) - exact).abs() <= 0.5 }
       }
     }

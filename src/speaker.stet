@@ -10,7 +10,8 @@ pub const samples_per_second = 48_000
 const cycles_per_sample = clock_hz / samples_per_second
 pub const samples_per_frame = cycles_per_frame / cycles_per_sample
 
-const cutoff_hz = 9000.0
+// The cone follows a tone of this pitch only half way, and higher ones less and less.
+pub const cutoff_hz = 9000.0
 
 // How many samples a step is spread over.
 const taps = 24
