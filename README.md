@@ -26,8 +26,10 @@ prints
 | program.txt | Its code, with the cycle at which each instruction begins |
 
 The jobs can be left out. `--gap CYCLES` sets how long the drawing gets after each voice's update,
-from 16 to 255, and 39 by default. A longer gap draws more, but slows the loop, so the sound is
-grittier, the highest notes are out of reach, and below about 15,000 Hz the loop itself whines.
+from 16 to 255, and 39 by default. A longer gap slows the loop, so the sound is grittier, the
+highest notes are out of reach, and below about 15,000 Hz the loop itself whines. It tends to draw
+wide shapes sooner, but narrow ones later, since each job and each row takes at least one gap. It
+also makes the jobs' code larger.
 
 It exits with 0 even if jobs are late, with 1 for a mistake in the inputs, and with 2 for a wrong
 option or a file that it can't read or write.
@@ -58,8 +60,9 @@ A job may begin once the frame `from` has been shown, and should be done when th
 An ink is `dark`, `light` or `flip`. A shape has to lie wholly on the screen.
 
 The most urgent job that may begin is drawn next, to its end. Jobs whose rectangles overlap are
-always painted in order of `from`, and then as they're listed. A late job is still drawn in full.
-The cycles it lacked are the drawing cycles between its deadline and its finish.
+always painted in order of `from`, and then as they're listed, so a job counts as being as urgent as
+any that's to be painted over it. Ties go in that order too. A late job is still drawn in full. The
+cycles it lacked are the drawing cycles between its deadline and its finish.
 
 ## The computer
 
@@ -95,8 +98,8 @@ from src/isa.stet. For any bytes that pass the check, it's **proved** that:
 
 It's also proved that every instruction reads back from its bytes, and has no other spelling. And
 the schedule is proved to have each job exactly once, and to keep those whose rectangles overlap in
-order. That a shape stays inside its rectangle, and that the cartridge follows the schedule, are
-only tested.
+order. That it's given each job's real `from`, that a shape stays inside its rectangle, and that the
+cartridge follows the schedule, are only tested.
 
 The rest is only **tested**, mostly against plain models on generated inputs. Those include backlogs
 of 20 to 30 jobs, up to the size of the screen, that overlap, run late and outlast the tune.
