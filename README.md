@@ -45,6 +45,9 @@ option or a file that it can't read or write.
 A line that begins with a voice's name adds steps to it. A step is a note from C0 to C#9, `-`
 to hold what came before, or `.` to rest. Bar lines are ignored.
 
+A note of very few waves can read far from a held note's pitch in the report. At tempo 1000, with
+four voices and a gap of 255, a D3 of one step can read -47.5 cents, and a long one -0.2.
+
 ## Jobs
 
     bitmap ball
