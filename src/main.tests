@@ -316,3 +316,41 @@ test "an input is never overwritten" with scenarios {
     expect read_file(name) == "; no jobs" and read_file("program.bin") is none
   })
 }
+
+test "a job after a comment that ends in CR alone is drawn" with scenarios {
+  with_tool(() => {
+    write_file("tune", "voice v 50\nv A4\n")
+    write_file("jobs", "; jobs\rjob a from 0 by 1 box dark 0 0 1 1")
+    summary = """
+      Program  169 bytes, run for 7 frames (0.14 s)
+      Loop     64 cycles on every path (75,000 Hz), with 1 x 39 for drawing
+      Pitch    1 note measured, the worst -2.1 cents (A4 in v)
+      Drawing  1 job, 0 late
+
+      """
+    expect run_command("tune jobs -o o") == CommandResult { stdout: summary }
+  })
+}
+
+test "lines may end in LF, CR LF or CR, in any mix, and each counts as one" with scenarios {
+  with_tool(() => {
+    write_file("tune", "; a tune\rtempo 150\r\nvoice v 50 ; the lead\rv A4 - C5\nv E5\r")
+    write_file(
+      "jobs",
+      "bitmap dot\r#.\r.#\r\r\njob dot from 0 by 1 stamp dot 0 0\n\r"
+        + "job flash from 1 by 2 box flip 0 0 128 64\r",
+    )
+    summary = """
+      Program  383 bytes, run for 20 frames (0.40 s)
+      Loop     64 cycles on every path (75,000 Hz), with 1 x 39 for drawing
+      Pitch    3 notes measured, the worst -2.2 cents (A4 in v)
+      Drawing  2 jobs, 1 late
+      Late     flash (line 7) lacked 51,328 cycles: due in frame 2, done in frame 3
+
+      """
+    expect run_command("tune jobs -o o") == CommandResult { stdout: summary }
+
+    write_file("bad", "; a tune\rvoice v 50\r\n\rv A4\nv H4\r")
+    expect run_command("bad -o o") == refused("bad:5: 'H4' isn't a note such as C4, F#3 or Bb5")
+  })
+}
