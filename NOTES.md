@@ -36,7 +36,8 @@ None.
   fit in the cartridge too. A job that doesn't pause costs nothing more.
 - The cycles that a job lacked are all the drawing cycles between its deadline and its finish,
   whichever job they went to.
-- A line of a tune or a list of jobs ends with LF or CR LF. A CR alone counts as a space.
+- A line of a tune or a list of jobs ends with LF, CR LF or CR alone, in any mix. Each counts as one
+  line in line numbers.
 - A bitmap has to be listed before the jobs that use it. Jobs may share a name.
 - The output folder is made if it's missing. Earlier outputs are replaced, but an input never is.
 - Each saved file is replaced whole, but one by one, so a run that's stopped or that fails to write

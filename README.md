@@ -114,4 +114,6 @@ of 20 to 30 jobs, up to the size of the screen, that overlap, run late and outla
   alone, it's heard at its reported pitch, and no lower tone is louder.
 - When the saved program.bin is run again from its bytes, it gives the report's late jobs and
   measured pitches, the WAV's samples and every pixel of every frame of the GIF. The listing has
-  its code. Reading tunes and jobs, and refusing them, are only tested on fixed inputs.
+  its code.
+- Every line of a tune or a list of jobs is read, with its number, however the lines end. Beyond
+  that, reading them and refusing them are only tested on fixed inputs.

@@ -5,10 +5,10 @@ pub data Mistake { line: Int?, message: Text }
 
 pub data Line { number: Int, words: List<Str> }
 
-// Leaves out the lines that have no words.
+// A line ends with LF, CR LF or CR alone. Leaves out the lines that have no words.
 pub fn lines(text: Str) -> List<Line> {
   var found = List<Line>()
-  for index, line in text.lines() {
+  for index, line in text.lines().flat_map(part => part.split('\r').list()) {
     words = line.cut(';').0.words().list()
     if not words.is_empty() { found.push(Line { number: index + 1, words }) }
   }
