@@ -1,4 +1,4 @@
-// Compiles a job into the code that draws it.
+// Compiles a job, or some of its rows, into the code that draws it.
 import ./block { Block, fork, straight }
 import ./isa { Ink, Op, Register }
 import ./jobs { Area, Bitmap, Job, Point }
@@ -21,21 +21,34 @@ const pixels_left: Register = first_drawing_register + 6
 const word_bits = 16
 const top_bit = 0x8000
 
+// The rows from `first` up to `end`, counted from the top of a shape.
+pub data Rows { first: Size, end: Size } where first < end
+
+pub fn all_rows(job: Job) -> Rows { Rows { first: 0, end: job.shape.row_count() } }
+
 fn one(op: Op) -> Block { straight([op]) }
 
 // Adding a negative number's low 16 bits subtracts it.
 fn bump(register: Register, amount: Int) -> Block { one(:bump(register, u16.wrap(amount))) }
 
-fn each_row(edit code: Weaver, area: Area, draw_row: fn(edit Weaver)) {
-  code.put(one(:set(pixel, u16(screen.pixel_at(area.left, area.top)))))
-  code.repeat(area.height(), rows_left, (edit row) => {
-    draw_row(edit row)
-    row.put(bump(pixel, screen.width - area.width()))
-  })
+fn put_row(edit code: Weaver, area: Area, draw_row: fn(edit Weaver)) {
+  draw_row(edit code)
+  code.put(bump(pixel, screen.width - area.width()))
 }
 
-fn draw_box(edit code: Weaver, ink: Ink, area: Area) {
-  each_row(edit code, area, (edit row) => {
+// Even one row of a taller shape gets a loop, so that it takes just as long as it would among
+// others.
+fn each_row(edit code: Weaver, area: Area, rows: Rows, draw_row: fn(edit Weaver)) {
+  code.put(one(:set(pixel, u16(screen.pixel_at(area.left, area.top + rows.first)))))
+  if area.height() == 1 {
+    put_row(edit code, area, draw_row)
+  } else {
+    code.put_loop(rows.end - rows.first, rows_left, (edit row) => put_row(edit row, area, draw_row))
+  }
+}
+
+fn draw_box(edit code: Weaver, ink: Ink, area: Area, rows: Rows) {
+  each_row(edit code, area, rows, (edit row) => {
     row.unroll(area.width(), pixels_left, [one(:paint(ink, pixel)), bump(pixel, 1)])
   })
 }
@@ -79,7 +92,7 @@ pub fn bits(rows: Bitmap) -> List<u8> {
   bytes
 }
 
-fn draw_sprite(edit code: Weaver, ink: Ink, paper: Ink?, area: Area, address: u16) {
+fn draw_sprite(edit code: Weaver, ink: Ink, paper: Ink?, area: Area, rows: Rows, address: u16) {
   for_dot = if paper is some(paper_ink) { one(:paint(paper_ink, pixel)) } else { block.empty() }
   draw_pixel = [
     fork(distance => :below(value, limit, distance), for_dot, one(:paint(ink, pixel))),
@@ -87,9 +100,10 @@ fn draw_sprite(edit code: Weaver, ink: Ink, paper: Ink?, area: Area, address: u1
     bump(pixel, 1),
   ]
 
-  code.put(one(:set(source, address)))
+  bytes_per_row = 2 * area.width().ceil_div(word_bits)
+  code.put(one(:set(source, u16(address + rows.first * bytes_per_row))))
   code.put(one(:set(limit, top_bit)))
-  each_row(edit code, area, (edit row) => {
+  each_row(edit code, area, rows, (edit row) => {
     row.repeat(
       area.width() / word_bits,
       words_left,
@@ -106,17 +120,52 @@ fn draw_word(edit code: Weaver, pixels: Int, draw_pixel: [Block]) {
   code.unroll(pixels, pixels_left, draw_pixel)
 }
 
-// The routine waits for the job's first frame, draws it, and signals `number`. `store` returns the
-// address of a sprite's bits in the cartridge.
-pub fn compile<E>(job: Job, number: u16, gap: Gap, store: fn([u8]) -> u16 fails E) -> Routine {
+// The routine waits for the job's first frame, draws these rows, and signals `number` if it has
+// drawn the last. It sets every register that it reads, so other jobs may run between two of a
+// job's routines. `store` returns the address of a sprite's bits in the cartridge.
+pub fn compile<E>(
+  job: Job,
+  rows: Rows,
+  number: u16,
+  gap: Gap,
+  store: fn([u8]) -> u16 fails E,
+) -> Routine {
+  require rows.end <= job.shape.row_count()
+
   var code = Weaver(gap)
   code.wait_for(job.from)
   match job.shape {
-    :box(ink, area) => draw_box(edit code, ink, area)
+    :box(ink, area) => draw_box(edit code, ink, area, rows)
     :line(ink, from, to) => draw_line(edit code, ink, from, to)
-    :sprite(ink, paper, area, rows) => draw_sprite(edit code, ink, paper, area, store(bits(rows)))
+    :sprite(ink, paper, area, bitmap) =>
+      draw_sprite(edit code, ink, paper, area, rows, store(bits(bitmap)))
   }
 
-  code.put(one(:done(number)))
+  if rows.end == job.shape.row_count() { code.put(one(:done(number))) }
   code.finish()
+}
+
+// How many gaps a job's routines take: `setup` before their first row, `per_row` for each, and
+// `ending` more after the job's last.
+pub data Effort { rows: Size, setup: Size, per_row: Size, ending: Size }
+  where rows > 0 and per_row > 0
+
+pub fn Effort.gaps(self, rows: Rows) -> Int {
+  @setup + (rows.end - rows.first) * @per_row + if rows.end == @rows { @ending } else { 0 }
+}
+
+// Neither a job's number nor its bitmap's address changes how long it takes.
+fn gaps_for(job: Job, first: Size, end: Size, gap: Gap) -> Int {
+  compile(job, Rows { first, end }, 0, gap, _ => 0).gaps
+}
+
+// A job's rows all take equally long, so measuring three of its routines is enough.
+pub fn effort(job: Job, gap: Gap) -> Effort {
+  rows = job.shape.row_count()
+  whole = gaps_for(job, 0, rows, gap)
+  if rows == 1 { return Effort { rows, setup: 0, per_row: whole, ending: 0 } }
+
+  per_row = whole - gaps_for(job, 1, rows, gap)
+  setup = gaps_for(job, 0, 1, gap) - per_row
+  Effort { rows, setup, per_row, ending: whole - setup - rows * per_row }
 }

@@ -1,12 +1,14 @@
 import ./bench { run_drawing }
 import ./cpu { Effect }
 import ./jobs { Shape }
-import ./sketches { Sketch, strokes }
+import ./sketches { Sketch, row_of, strokes }
 import ./sound_loop
+
+fn job_for(shape: Shape) -> Job { Job { name: "j", line: 1, from: 0, deadline: 1, shape } }
 
 fn expect_drawn(shape: Shape, gap: Gap) {
   var stored = List<u8>()
-  routine = compile(Job { name: "j", line: 1, from: 0, deadline: 1, shape }, 7, gap, bytes => {
+  routine = compile(job_for(shape), all_rows(job_for(shape)), 7, gap, bytes => {
     stored.extend(bytes)
     cpu.header_size
   })
@@ -26,6 +28,55 @@ test "the largest and smallest shapes, in the shortest and longest gaps" {
   shape = each("box flip 0 0 128 64", "stamp big 0 0", "line dark 127 63 0 0", "line dark 5 5 5 5")
   found = jobs.parse("bitmap big\n{"{row}\n".repeat(64)}job j from 0 by 1 {shape}")
   expect_drawn(found[0].shape, each(16, 255))
+}
+
+// The routine is followed by a signal of 8, to show when the next job would begin.
+fn expect_rows_drawn(shape: Shape, rows: Rows, gap: Gap) {
+  var stored = List<u8>()
+  routine = compile(job_for(shape), rows, 7, gap, bytes => {
+    stored.extend(bytes)
+    cpu.header_size
+  })
+
+  var next = Weaver(gap)
+  next.put(one(:done(8)))
+  signals = run_drawing(routine.bytes + next.finish().bytes, gap, routine.gaps + 2, stored)
+  var expected = strokes(shape)
+    .filter(((_, at)) => rows.first <= row_of(shape, at) < rows.end)
+    .map(((ink, at)) => Effect.paint(ink, u16(at)))
+  if rows.end == shape.row_count() { expected.push(:done(7)) }
+  expect signals.map(signal => signal.effect) == expected + [Effect.done(8)]
+
+  cost = effort(job_for(shape), gap)
+  expect signals[signals.size - 1].cycle / sound_loop.slot_cycles(gap) == cost.gaps(rows)
+  expect cost.setup <= 1 and cost.ending <= 1
+}
+
+test "any run of a shape's rows is painted alone, in the gaps that its effort says" (
+  sketch: Sketch,
+  a: u8,
+  b: u8,
+  gap: Gap,
+) {
+  shape = sketch.shape()
+  (one_end, other_end) = (Int(a) % shape.row_count(), Int(b) % shape.row_count())
+  expect_rows_drawn(
+    shape,
+    Rows { first: min(one_end, other_end), end: max(one_end, other_end) + 1 },
+    gap,
+  )
+}
+
+test "the first, middle and last rows, alone and together, in every gap" {
+  shape = each("box flip 3 61 125 3", "box flip 9 9 1 3", "stamp b 5 7", "sprite flip b 111 0")
+  found = jobs.parse(
+    "bitmap b\n#..#.###.#..#.##.\n.................\n.##.#...#.##.#..#\njob j from 0 by 1 {shape}"
+  )
+  for gap in 16..=255 {
+    for first in 0..3 {
+      for end in first + 1..=3 { expect_rows_drawn(found[0].shape, Rows { first, end }, gap) }
+    }
+  }
 }
 
 expect bits([[true, false, true], [false, false, true]]) == [0, 0b1010_0000, 0, 0b0010_0000]

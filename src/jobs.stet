@@ -42,6 +42,11 @@ pub fn Shape.area(self) -> Area {
   }
 }
 
+// A line is drawn in one go, so it counts as one row.
+pub fn Shape.row_count(self) -> Int {
+  if self is :line(_, _, _) { 1 } else { @area().height() }
+}
+
 fn read_ink(line: Line, word: Str) -> Ink {
   Ink.from_name(word) else fail line.mistake("the ink must be dark, light or flip, not '{word}'")
 }

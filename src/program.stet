@@ -35,7 +35,7 @@ fn ensure_room(rom: [u8], more: Int) {
 fn compile_jobs(edit rom: List<u8>, job_list: [Job], gap: Gap) -> List<Routine> {
   var routines = List<Routine>(), code_size = 0, addresses = Map<List<u8>, u16>()
   for number, job in job_list {
-    routine = drawing.compile(job, u16(number), gap, bits => {
+    routine = drawing.compile(job, drawing.all_rows(job), u16(number), gap, bits => {
       if addresses.get(bits) is some(address) { return address }
       ensure_room(rom, bits.size)
       address = u16(rom.size)

@@ -64,3 +64,11 @@ pub fn strokes(shape: Shape) -> List<(Ink, Int)> {
 
   all
 }
+
+// Which of a shape's rows a pixel is in. All of a line counts as one.
+pub fn row_of(shape: Shape, pixel: Int) -> Int {
+  match shape {
+    :box(_, place) | :sprite(_, _, place, _) => pixel / 128 - place.top
+    :line(_, _, _) => 0
+  }
+}

@@ -61,11 +61,8 @@ pub fn Weaver.wait_for(edit self, frame: u16) {
 }
 
 // A loop whose body may have loops of its own. Each round begins a gap, so that all are cut alike.
-pub fn Weaver.repeat(edit self, rounds: Int, counter: Register, body: fn(edit Weaver)) {
-  if rounds <= 1 {
-    if rounds == 1 { body(edit self) }
-    return
-  }
+pub fn Weaver.put_loop(edit self, rounds: Int, counter: Register, body: fn(edit Weaver)) {
+  require rounds >= 1
 
   @put(straight([:set(counter, u16(rounds))]))
   @end_gap()
@@ -74,6 +71,12 @@ pub fn Weaver.repeat(edit self, rounds: Int, counter: Register, body: fn(edit We
   body(edit self)
   @go_back_unless(top, distance => :count(counter, distance))
   @gaps += (rounds - 1) * (@gaps - gaps_before + 1)
+}
+
+// Leaves the loop out if there's only one round, or none.
+pub fn Weaver.repeat(edit self, rounds: Int, counter: Register, body: fn(edit Weaver)) {
+  if rounds == 1 { body(edit self) }
+  if rounds > 1 { @put_loop(rounds, counter, body) }
 }
 
 fn Weaver.put_copies(edit self, copies: Int, body: [Block]) {
