@@ -62,10 +62,15 @@ four voices and a gap of 255, a D3 of one step can read -47.5 cents, and a long 
 A job may begin once the frame `from` has been shown, and should be done when the frame `by` is.
 An ink is `dark`, `light` or `flip`. A shape has to lie wholly on the screen.
 
-The most urgent job that may begin is drawn next, to its end. Jobs whose rectangles overlap are
-always painted in order of `from`, and then as they're listed, so a job counts as being as urgent as
-any that's to be painted over it. Ties go in that order too. A late job is still drawn in full. The
-cycles it lacked are the drawing cycles between its deadline and its finish.
+The most urgent job that may begin is drawn next. Jobs whose rectangles overlap are always painted
+in order of `from`, and then as they're listed, so a job counts as being as urgent as any that's to
+be painted over it. Ties go in that order too. A late job is still drawn in full. The cycles it
+lacked are the drawing cycles between its deadline and its finish.
+
+When a strictly more urgent job may begin, a box, a sprite or a stamp pauses at the end of the row
+of pixels that it's on. A line finishes first. A paused job waits like any other, and goes on from
+its next row once it's again the most urgent. Each pause costs a gap, and another copy of the job's
+code in the cartridge, but not of its bitmap.
 
 ## The computer
 

@@ -70,6 +70,29 @@ pub fn finishes(seen: Trace, count: Int) -> List<Int> {
   })
 }
 
+// What each job painted, found without the plan. Jobs that overlap go in order, so a pixel is
+// painted by the first unfinished job whose rectangle holds it.
+pub fn paints(seen: Trace, job_list: [Job]) -> List<List<Signal>> {
+  var unfinished = List.filled_by(job_list.size, at => at).sorted_by(at => job_list[at].from)
+  var painted = List.filled(job_list.size, List<Signal>())
+  areas = job_list.map(job => job.shape.area())
+  for signal in seen.signals {
+    match signal.effect {
+      :speaker(_) => {}
+      :paint(_, pixel) => {
+        (x, y) = (Int(pixel) % 128, Int(pixel) / 128)
+        job = unfinished.first_where(
+          at => areas[at].left <= x <= areas[at].right and areas[at].top <= y <= areas[at].bottom
+        ) else panic("no unfinished job has the pixel {x}, {y}")
+        painted[job].push(signal)
+      }
+      :done(job) => unfinished.retain(at => at != job)
+    }
+  }
+
+  painted
+}
+
 fn paint(edit shown: Screen, ink: isa.Ink, at: Int) {
   shown.pixels[at] = ink == :dark or (ink == :flip and not shown.pixels[at])
 }

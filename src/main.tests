@@ -167,6 +167,45 @@ test "a job that's done on the very cycle of its deadline is on time, and one cy
   })
 }
 
+const one_note = "voice v 50\nv A4\n"
+
+// Each job's name, and the frame that the saved report says it was done in.
+fn frames_done(count: Int) -> List<Text> {
+  report_text = read_file("o/report.txt") else panic("the report wasn't saved")
+  report_text.lines().last_items(count).map(row => {
+    words = row.words().list()
+    "{words[0]} {words[4]}"
+  })
+}
+
+test "a job with time to spare gives way to an urgent one" with scenarios {
+  with_tool(() => {
+    job_text = "job sky from 0 by 100 box dark 0 0 128 56\njob ball from 1 by 2 box dark 0 58 4 4"
+    (ran, seen) = play_and_replay(one_note, job_text, 16)
+    expect ran.stdout.lines()[3..] == ["Drawing  2 jobs, 0 late"]
+    expect frames_done(2) == ["sky 4", "ball 2"]
+    expect_jobs_reported(job_text, ran, seen)
+
+    shown = viewer.frames(saved("o/frames.gif"))[2].pixels
+    expect shown[128 * 56..].count(is_dark => is_dark) == 4 * 4
+    expect 0 < shown[..128 * 56].count(is_dark => is_dark) < 128 * 56
+  })
+}
+
+test "a job that took another's place pauses in its turn" with scenarios {
+  with_tool(() => {
+    job_text = """
+      job sky  from 0 by 100 box dark 0 0 128 24
+      job sea  from 1 by 6   box flip 0 24 128 32
+      job ball from 2 by 3   box dark 0 58 4 4
+      """
+    (ran, seen) = play_and_replay(one_note, job_text, 16)
+    expect ran.stdout.lines()[3..] == ["Drawing  3 jobs, 0 late"]
+    expect frames_done(3) == ["sky 4", "sea 3", "ball 3"]
+    expect_jobs_reported(job_text, ran, seen)
+  })
+}
+
 test "a backlog's film and sound are those of the saved cartridge" (
   seed: u32,
   voices: Voices,

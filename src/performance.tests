@@ -3,7 +3,7 @@ import ./cpu { Effect }
 import ./ear
 import ./jobs { Job }
 import ./score
-import ./sketches { Sketch, strokes }
+import ./sketches { Sketch, row_of, strokes }
 import ./sound_loop { Gap }
 import ./source { Mistake }
 import ./tracer
@@ -151,22 +151,13 @@ test "in a backlog, each job is drawn whole, and each frame has what was painted
   seen = tracer.run(run.built.rom, run.screens.size * cycles_per_frame)
   expect run.outcome.finishes.map(finish => Int(finish)) == backlog.finishes(seen, job_list.size)
 
-  // What's painted between two jobs' ends is all of the second, and nothing else.
-  var painted = List<Signal>()
-  for signal in seen.signals {
-    match signal.effect {
-      :speaker(_) => {}
-      :paint(_, _) => painted.push(signal)
-      :done(job) => {
-        expected = strokes(job_list[job].shape).map(((ink, at)) => Effect.paint(ink, u16(at)))
-        expect painted.map(each => each.effect) == expected
-        expect painted.all(each => each.cycle > Int(job_list[job].from) * cycles_per_frame)
-        painted.clear()
-      }
-    }
+  // Each job paints all of its shape, once, before it's done, and nothing else.
+  for job, painted in backlog.paints(seen, job_list) {
+    expected = strokes(job_list[job].shape).map(((ink, at)) => Effect.paint(ink, u16(at)))
+    expect painted.map(each => each.effect) == expected
+    expect painted.all(each => each.cycle > Int(job_list[job].from) * cycles_per_frame)
   }
 
-  expect painted.is_empty()
   expect run.screens == backlog.frames(seen.signals, run.screens.size)
   expect run.screens.last() == backlog.final_picture(job_list)
 }
@@ -213,25 +204,37 @@ fn expect_run_as_planned(built: Program) {
   job_list = built.job_list
   seen = tracer.run(built.rom, built.frames * cycles_per_frame)
   finishes = backlog.finishes(seen, job_list.size)
-  order = List.filled_by(job_list.size, at => at).sorted_by(at => finishes[at])
-  times =
-    List.filled_by(order.size, rank => (seen.starts[rank], seen.gap_at(finishes[order[rank]])))
-  expect built.plan.order == order and built.plan.times == times
+  stints = built.plan.stints
+  expect stints.map(stint => stint.start) == seen.starts
 
+  // The drawing looks at the clock 2 cycles into a gap.
+  ready_at =
+    job_list.map(job => seen.gaps.partition_point(gap => gap.start + 2 < Int(job.from) * 96_000))
   urgency = urgencies(job_list)
-  var free = 0
-  for rank, (first, last) in times {
-    // The drawing looks at the clock 2 cycles into a gap.
-    waiting = order[rank..].map(at => {
-      (seen.gaps.partition_point(gap => gap.start + 2 < Int(job_list[at].from) * 96_000), at)
-    })
+  var waiting = List.filled_by(job_list.size, at => at), free = 0, paused: Int? = none
+  for stint in stints {
+    expect stint.start == max(free, waiting.map(at => ready_at[at]).min() else 0)
+    ready = waiting.filter(at => ready_at[at] <= stint.start)
+    expect ready.min_by(at => (urgency[at], job_list[at].from, at)) == stint.task
+    if paused is some(at) { expect urgency[stint.task] < urgency[at] }
 
-    expect first == max(free, waiting.map(job => job.0).min() else 0)
-    ready = waiting.filter(job => job.0 <= first).map(job => job.1)
-    expect ready.min_by(at => (urgency[at], job_list[at].from, at)) == order[rank]
-    free = last + 1
+    shape = job_list[stint.task].shape
+    expected = strokes(shape)
+      .filter(((_, at)) => stint.rows.first <= row_of(shape, at) < stint.rows.end)
+      .map(((ink, at)) => Effect.paint(ink, u16(at)))
+    expect seen.effects_in(stint.start, stint.end).filter(effect => effect is :paint(_, _))
+      == expected
+
+    paused = if stint.rows.end < shape.row_count() { stint.task } else { none }
+    if paused is none {
+      expect seen.gap_at(finishes[stint.task]) == stint.end - 1
+      waiting.retain(at => at != stint.task)
+    }
+
+    free = stint.end
   }
 
+  expect waiting.is_empty()
   drawn_by = if free == 0 { 0 } else { seen.gaps[free - 1].end.ceil_div(96_000) }
   expect built.frames == max(built.song.frames(), drawn_by + 1)
 }

@@ -10,7 +10,7 @@ import ./slots
 import ./sound_loop { Gap }
 import ./timing { Pace }
 import ./tune { Tune }
-import ./weaver { Routine }
+import ./weaver
 
 pub const rom_limit = 65_536
 
@@ -31,29 +31,56 @@ fn ensure_room(rom: [u8], more: Int) {
   if rom.size + more > rom_limit { fail TooLarge {} }
 }
 
-// Adds each bitmap to the cartridge once, however many jobs use it.
-fn compile_jobs(edit rom: List<u8>, job_list: [Job], gap: Gap) -> List<Routine> {
-  var routines = List<Routine>(), code_size = 0, addresses = Map<List<u8>, u16>()
-  for number, job in job_list {
-    routine = drawing.compile(job, drawing.all_rows(job), u16(number), gap, bits => {
-      if addresses.get(bits) is some(address) { return address }
-      ensure_room(rom, bits.size)
-      address = u16(rom.size)
-      rom.extend(bits)
-      addresses[bits] = address
-      address
-    })
-
-    code_size += routine.bytes.size
-    ensure_room(rom, code_size)
-    routines.push(routine)
-  }
-
-  routines
+// Adds a bitmap to the cartridge once, however many jobs and stints use it, and returns its
+// address.
+fn store(edit rom: List<u8>, edit addresses: Map<List<u8>, u16>, bits: [u8]) -> u16 {
+  if addresses.get(bits) is some(address) { return address }
+  ensure_room(rom, bits.size)
+  address = u16(rom.size)
+  rom.extend(bits)
+  addresses[bits] = address
+  address
 }
 
-fn task(job: Job, routine: Routine) -> Task {
-  Task { from: job.from, deadline: job.deadline, area: job.shape.area(), gaps: routine.gaps }
+fn task(job: Job, gap: Gap) -> Task {
+  Task {
+    from: job.from,
+    deadline: job.deadline,
+    area: job.shape.area(),
+    effort: drawing.effort(job, gap),
+  }
+}
+
+// Adds the jobs' bitmaps to the cartridge, and returns their schedule and the code that follows it.
+fn compile_jobs(edit rom: List<u8>, job_list: [Job], gap: Gap) -> (Schedule, List<u8>) {
+  // Pauses only add code, so jobs that don't fit whole are refused before the slower scheduling.
+  var addresses = Map<List<u8>, u16>(), code_size = 0
+  for number, job in job_list {
+    whole = drawing.compile(
+      job,
+      drawing.all_rows(job),
+      u16(number),
+      gap,
+      bits => store(edit rom, edit addresses, bits),
+    )
+    code_size += whole.bytes.size
+    ensure_room(rom, code_size)
+  }
+
+  plan = schedule.plan(job_list.map(job => task(job, gap)), gap)
+  var code = List<u8>()
+  for stint in plan.stints {
+    routine = drawing.compile(
+      job_list[stint.task],
+      stint.rows,
+      u16(stint.task),
+      gap,
+      bits => store(edit rom, edit addresses, bits),
+    )
+    code.extend(routine.bytes)
+  }
+
+  (plan, code)
 }
 
 pub fn build(song: Tune, job_list: [Job], gap: Gap) -> Program {
@@ -67,13 +94,12 @@ pub fn build(song: Tune, job_list: [Job], gap: Gap) -> Program {
     sound_loop.add_voice(edit rom, edit registers, voice, tones)
   }
 
-  routines = compile_jobs(edit rom, job_list, gap)
-  plan = schedule.plan(List.filled_by(job_list.size, at => task(job_list[at], routines[at])), gap)
+  (plan, drawing_code) = compile_jobs(edit rom, job_list, gap)
 
   sound_start = rom.size
   rom.extend(sound_loop.code(song.voices.size))
   drawing_start = rom.size
-  for at in plan.order { rom.extend(routines[at].bytes) }
+  rom.extend(drawing_code)
   rom.extend(weaver.idle(gap))
   ensure_room(rom, 0)
 

@@ -1,14 +1,18 @@
-// Chooses the order of the jobs. Padding makes each one's length exact, so this is settled before
-// the program runs.
+// Chooses the order of the jobs, and where they pause. Padding makes each row's length exact, so
+// this is settled before the program runs.
+import ./drawing { Effort, Rows }
 import ./isa { Op, cycles_per_frame }
 import ./jobs { Area }
 import ./sound_loop { Gap, slot_cycles, update_cycles }
 
-pub data Task { from: u16, deadline: u16, area: Area, gaps: Int }
+pub data Task { from: u16, deadline: u16, area: Area, effort: Effort }
 
-// `order` has each task's position, and `times` has the first and last gap of each, in that order.
-// The last of them ends within `gaps` gaps of the start.
-pub data Schedule { order: List<Size>, times: List<(Int, Int)>, gaps: Int }
+// Rows of the task at this position that are drawn without a pause, in the gaps from `start` up to
+// `end`.
+pub data Stint { task: Size, rows: Rows, start: Int, end: Int }
+
+// The last of the stints ends within `gaps` gaps of the start.
+pub data Schedule { stints: List<Stint>, gaps: Int }
 
 // The first gap whose first instruction finds that the frame has been shown.
 fn first_gap(frame: u16, gap: Gap) -> Int {
@@ -48,6 +52,16 @@ spec fn may_precede(tasks: [Task], at: Int, later: Int) -> Bool {
   not share_a_pixel(tasks, at, later) or comes_before(tasks, at, later)
 }
 
+// A task's own rows go from top to bottom.
+spec fn may_follow(tasks: [Task], stint: Stint, later: Stint) -> Bool {
+  if stint.task == later.task { return stint.rows.end <= later.rows.first }
+  may_precede(tasks, stint.task, later.task)
+}
+
+spec fn times_drawn(stints: [Stint], at: Int, row: Int) -> Int {
+  stints.count(stint => stint.task == at and stint.rows.first <= row < stint.rows.end)
+}
+
 // A task is as urgent as any that's to be painted over it. That's also what keeps it ahead of them.
 fn urgencies(tasks: [Task], painting_order: [Size]) -> List<u16> {
   proved require is_in_painting_order(tasks, painting_order)
@@ -80,51 +94,55 @@ fn urgencies(tasks: [Task], painting_order: [Size]) -> List<u16> {
   urgency
 }
 
-// Whenever the drawing is free, it takes the most urgent task that may begin. Tasks that overlap
-// are painted in the order of their first frames, and then as they were listed.
+// The row before which a stint stops, if it begins at `first` and has `gaps` until it should give
+// way. It finishes the row that it's on by then, and always draws at least one.
+fn pausing_row(effort: Effort, first: Size, gaps: Int) -> Int {
+  min(first + max((gaps - effort.setup).ceil_div(effort.per_row), 1), effort.rows)
+}
+
+// Whenever the drawing is free, it takes the most urgent task that may begin, and draws its rows
+// until a more urgent one may. Tasks that overlap are painted in the order of their first frames,
+// and then as they were listed.
 pub fn plan(tasks: [Task], gap: Gap) -> Schedule {
   claim terminates
 
-  // Each task is planned exactly once.
-  claim result.order.size == tasks.size
-  claim every at in 0..tasks.size { result.order.has(at) }
+  // Each row of each task is planned exactly once.
+  claim every at, task in tasks {
+    every row in 0..task.effort.rows { times_drawn(result.stints, at, row) == 1 }
+  }
 
-  // Hurrying a task never puts it ahead of one that it should be painted over.
-  claim every j in 0..result.order.size {
-    every i in 0..j { may_precede(tasks, result.order[i], result.order[j]) }
+  claim every stint in result.stints {
+    stint.task < tasks.size and stint.rows.end <= tasks[stint.task].effort.rows
+  }
+
+  // Hurrying a task never puts any of it ahead of one that it should be painted over.
+  claim every j in 0..result.stints.size {
+    every i in 0..j { may_follow(tasks, result.stints[i], result.stints[j]) }
   }
 
   var waiting: List<Size> = List.filled_by(tasks.size, at => at)
-  spec all = waiting
   waiting.sort_by(at => tasks[at].from)
   urgency = urgencies(tasks, waiting)
 
-  var order = List<Size>(), times = List<(Int, Int)>(), now = 0
+  var stints = List<Stint>(), rows_drawn: List<Size> = List.filled(tasks.size, 0), now = 0
   while waiting.first() is some(earliest) {
-    invariant is_permutation(order + waiting, all)
-    invariant is_in_painting_order(tasks, waiting)
-    invariant every j in 0..waiting.size {
-      every i in 0..j { is_urgent_enough(tasks, urgency, waiting[i], waiting[j]) }
-    }
-
-    invariant every done in order {
-      every later in waiting { may_precede(tasks, done, later) }
-    }
-
-    invariant every j in 0..order.size {
-      every i in 0..j { may_precede(tasks, order[i], order[j]) }
-    }
-
-    decreases waiting.size
-
     now = max(now, first_gap(tasks[earliest].from, gap))
     ready = waiting.partition_point(at => first_gap(tasks[at].from, gap) <= now)
     choice = waiting[..ready].find_min_by(at => urgency[at]) else panic("the earliest is ready")
-    next = waiting.remove(choice)
-    order.push(next)
-    times.push((now, now + tasks[next].gaps - 1))
-    now += tasks[next].gaps
+    next = waiting[choice]
+    effort = tasks[next].effort
+    end = if waiting[ready..].first_where(at => urgency[at] < urgency[next]) is some(rival) {
+      pausing_row(effort, rows_drawn[next], first_gap(tasks[rival].from, gap) - now)
+    } else {
+      effort.rows
+    }
+
+    rows = Rows { first: rows_drawn[next], end }
+    stints.push(Stint { task: next, rows, start: now, end: now + effort.gaps(rows) })
+    now += effort.gaps(rows)
+    rows_drawn[next] = end
+    if end == effort.rows { _ = waiting.remove(choice) }
   }
 
-  Schedule { order, times, gaps: now }
+  Schedule { stints, gaps: now }
 }

@@ -1,33 +1,83 @@
 // With a gap of 39, a frame has 1,500 gaps.
 fn task(from: u16, deadline: u16, left: jobs.X, right: jobs.X, gaps: Int = 100) -> Task {
-  Task { from, deadline, area: Area { left, top: 0, right, bottom: 0 }, gaps }
+  effort = Effort { rows: 1, setup: 0, per_row: gaps, ending: 0 }
+  Task { from, deadline, area: Area { left, top: 0, right, bottom: 0 }, effort }
 }
 
-expect plan([], 39) == Schedule { order: [], times: [], gaps: 0 }
+// It has one gap of setup, and then its rows, in the column `x`.
+fn tall_task(from: u16, deadline: u16, x: jobs.X, rows: Size, per_row: Size) -> Task {
+  Task { ..task(from, deadline, x, x), effort: Effort { rows, setup: 1, per_row, ending: 0 } }
+}
+
+fn Schedule.order(self) -> List<Size> { @stints.map(stint => stint.task) }
+
+fn Schedule.in_words(self) -> List<Text> {
+  @stints.map(
+    stint => "{stint.task}: rows {stint.rows.first}..{stint.rows.end} in {stint.start}..{stint.end}"
+  )
+}
+
+expect plan([], 39) == Schedule { stints: [], gaps: 0 }
 
 test "the most urgent goes first, and a tie goes to the first that's listed" {
-  expect plan([task(0, 9, 0, 0), task(0, 2, 1, 1), task(0, 9, 2, 2), task(0, 2, 3, 3)], 39)
-    == Schedule {
-      order: [1, 3, 0, 2],
-      times: [(0, 99), (100, 199), (200, 299), (300, 399)],
-      gaps: 400,
-    }
+  planned = plan([task(0, 9, 0, 0), task(0, 2, 1, 1), task(0, 9, 2, 2), task(0, 2, 3, 3)], 39)
+  expect planned.gaps == 400
+  expect planned.in_words() == [
+    "1: rows 0..1 in 0..100",
+    "3: rows 0..1 in 100..200",
+    "0: rows 0..1 in 200..300",
+    "2: rows 0..1 in 300..400",
+  ]
 }
 
 test "a task that can't begin yet holds nothing up" {
-  expect plan([task(4, 5, 0, 0), task(0, 9, 1, 1)], 39)
-    == Schedule { order: [1, 0], times: [(0, 99), (6000, 6099)], gaps: 6100 }
+  planned = plan([task(4, 5, 0, 0), task(0, 9, 1, 1)], 39)
+  expect planned.gaps == 6100
+  expect planned.in_words() == ["1: rows 0..1 in 0..100", "0: rows 0..1 in 6000..6100"]
 }
 
 test "a task that's ready just in time is taken" {
   gaps = each(1499, 1500)
-  order = plan([task(0, 1, 0, 0, gaps), task(0, 9, 1, 1), task(1, 2, 2, 2)], 39).order
+  order = plan([task(0, 1, 0, 0, gaps), task(0, 9, 1, 1), task(1, 2, 2, 2)], 39).order()
   expect order[1] == if gaps == 1500 { 2 } else { 1 }
 }
 
 test "what lies under an urgent task is hurried along with it" {
   tasks = [task(0, 5, 9, 9), task(0, 9, 0, 1), task(0, 9, 1, 2), task(0, 1, 2, 3)]
-  expect plan(tasks, 39).order == [1, 2, 3, 0]
+  expect plan(tasks, 39).order() == [1, 2, 3, 0]
+}
+
+test "a task pauses at the end of the row that it's on when a more urgent one may begin" {
+  urgent = task(1, 2, 1, 1)
+  expect plan([tall_task(0, 9, 0, 3, 1499), urgent], 39).in_words()
+    == ["0: rows 0..1 in 0..1500", "1: rows 0..1 in 1500..1600", "0: rows 1..3 in 1600..4599"]
+  expect plan([tall_task(0, 9, 0, 3, 1498), urgent], 39).in_words()
+    == ["0: rows 0..2 in 0..2997", "1: rows 0..1 in 2997..3097", "0: rows 2..3 in 3097..4596"]
+}
+
+test "a task that has only been set up draws one row before it pauses" {
+  expect plan([task(0, 1, 2, 2, 1499), tall_task(0, 9, 0, 3, 10), task(1, 2, 1, 1)], 39)
+      .in_words()[1]
+    == "1: rows 0..1 in 1499..1510"
+}
+
+test "a task doesn't pause in its last row" {
+  expect plan([tall_task(0, 9, 0, 2, 1498), task(1, 2, 1, 1)], 39).order() == [0, 1]
+}
+
+test "a task doesn't pause for one that's only as urgent, or that's to be painted over it" {
+  other = each(task(1, 9, 1, 1), task(1, 2, 0, 0))
+  expect plan([tall_task(0, 9, 0, 64, 100), other], 39).order() == [0, 1]
+}
+
+test "a task pauses for what lies under an urgent one, before that one may begin" {
+  tasks = [tall_task(0, 9, 0, 64, 100), task(1, 20, 1, 1), task(2, 3, 1, 1)]
+  expect plan(tasks, 39).order() == [0, 1, 0, 2, 0]
+}
+
+test "a paused task keeps its place among those that are as urgent" {
+  tasks = [task(1, 9, 2, 2), tall_task(0, 9, 0, 64, 100), task(1, 2, 1, 1), task(1, 8, 3, 3)]
+  expect plan(tasks, 39).order() == [1, 2, 3, 1, 0]
 }
 
 type Few = u8 where it < 5
@@ -45,7 +95,7 @@ test "each task is done once, and none is painted before one that it covers" (
       1 + Int(gaps),
     )
   )
-  order = plan(tasks, gap).order
+  order = plan(tasks, gap).order()
   expect order.sorted() == List.filled_by(tasks.size, at => at)
   for rank, first in order {
     for second in order[rank + 1..] {

@@ -36,3 +36,10 @@ pub fn run(rom: [u8], cycles: Int) -> Trace {
 
 // The gap in which an instruction ended, if it did so at this cycle.
 pub fn Trace.gap_at(self, cycle: Int) -> Int { @gaps.partition_point(gap => gap.end < cycle) }
+
+// What was signaled in the gaps from `first` up to `end`, and between them.
+pub fn Trace.effects_in(self, first: Int, end: Int) -> List<cpu.Effect> {
+  from = @signals.partition_point(signal => signal.cycle <= @gaps[first].start)
+  to = @signals.partition_point(signal => signal.cycle <= @gaps[end - 1].end)
+  @signals[from..to].map(signal => signal.effect)
+}
