@@ -206,6 +206,58 @@ test "a job that took another's place pauses in its turn" with scenarios {
   })
 }
 
+fn expect_summary(job_text: Str, size: Int, drawing: [Str]) {
+  (ran, _) = play_and_replay(one_note, job_text, 16)
+  expect ran.stdout.lines()[..3] == [
+    "Program  {size} bytes, run for 7 frames (0.14 s)",
+    "Loop     41 cycles on every path (117,073 Hz), with 1 x 16 for drawing",
+    "Pitch    1 note measured, the worst -2.1 cents (A4 in v)",
+  ]
+
+  expect ran.stdout.lines()[3..] == drawing
+}
+
+test "a job doesn't pause for one that's only as urgent" with scenarios {
+  with_tool(
+    () => expect_summary(
+      "job sky from 0 by 2 box dark 0 0 128 56\njob ball from 1 by 2 box dark 0 58 4 4\n",
+      284,
+      [
+        "Drawing  2 jobs, 2 late",
+        "Late     sky (line 1) lacked 41,561 cycles: due in frame 2, done in frame 4",
+        "Late     ball (line 2) lacked 41,961 cycles: due in frame 2, done in frame 4",
+      ],
+    )
+  )
+}
+
+test "a job doesn't pause for one that's to be painted over it" with scenarios {
+  with_tool(
+    () => expect_summary(
+      "job sky from 0 by 100 box dark 0 0 128 56\njob ball from 1 by 2 box flip 0 54 4 4\n",
+      284,
+      [
+        "Drawing  2 jobs, 1 late",
+        "Late     ball (line 2) lacked 41,961 cycles: due in frame 2, done in frame 4",
+      ],
+    )
+  )
+}
+
+test "a job that's as urgent as one to be painted over it doesn't pause for their equal"
+    with scenarios {
+  job_text = """
+    job sky from 0 by 100 box dark 0 0 128 56
+    job ball from 1 by 3 box dark 0 58 4 4
+    job moon from 2 by 3 box light 8 8 4 4
+    """
+  with_tool(() => expect_summary(job_text, 358, [
+    "Drawing  3 jobs, 2 late",
+    "Late     ball (line 2) lacked 4,502 cycles: due in frame 3, done in frame 4",
+    "Late     moon (line 3) lacked 4,902 cycles: due in frame 3, done in frame 4",
+  ]))
+}
+
 test "a backlog's film and sound are those of the saved cartridge" (
   seed: u32,
   voices: Voices,
@@ -358,7 +410,7 @@ test "an input is never overwritten" with scenarios {
 
 test "a job after a comment that ends in CR alone is drawn" with scenarios {
   with_tool(() => {
-    write_file("tune", "voice v 50\nv A4\n")
+    write_file("tune", one_note)
     write_file("jobs", "; jobs\rjob a from 0 by 1 box dark 0 0 1 1")
     summary = """
       Program  169 bytes, run for 7 frames (0.14 s)

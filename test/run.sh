@@ -9,6 +9,16 @@ grep -q '^Drawing  91 jobs, 2 late' summary
 grep -q '^Late     flash (line 179) lacked 51,328 cycles' summary
 test "$(wc -c < show/sound.wav)" -eq $((44 + 640 * 960 * 2))
 
+# No job pauses in the example, so pausing must cost it nothing, down to the last byte.
+(cd show && cksum frames.gif program.bin program.txt report.txt sound.wav) > sums
+diff sums - <<EOF
+505697971 33508 frames.gif
+3110628066 14214 program.bin
+3225634554 173086 program.txt
+3031517 11475 report.txt
+777483455 1228844 sound.wav
+EOF
+
 # The drawing leaves no trace in the sound.
 "$PROGRAM" "$examples/pedlars.tune" --out alone > /dev/null
 cmp show/sound.wav alone/sound.wav
