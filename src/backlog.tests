@@ -26,35 +26,60 @@ fn stretch(edit rng: random.Rng, side: Int) -> (Int, Int) {
   (rng.below(side - length + 1), length)
 }
 
+// A shape of any kind and size, within the `columns` that begin at `left`. If it has a bitmap,
+// that's added to the text.
+fn any_shape(edit rng: random.Rng, edit text: Text, number: Int, left: Int, columns: Int) -> Text {
+  (offset, width) = stretch(edit rng, columns)
+  (y, height) = stretch(edit rng, 64)
+  x = left + offset
+  ink = ["dark", "light", "flip", "flip"][rng.below(4)]
+  kind = rng.below(5)
+  if kind >= 3 {
+    text.add("bitmap b{number}\n")
+    for _ in 0..height {
+      for _ in 0..width {
+        text.push(if rng.below(2) == 1 { '#' } else { '.' })
+      }
+
+      text.add("\n")
+    }
+  }
+
+  match kind {
+    0 => "line {ink} {x} {y} {left + rng.below(columns)} {rng.below(64)}"
+    1 | 2 => "box {ink} {x} {y} {width} {height}"
+    3 => "sprite {ink} b{number} {x} {y}"
+    else => "stamp b{number} {x} {y}"
+  }
+}
+
 // From 20 to 30 jobs of every kind and size, with tight deadlines. Most come in one rush, and the
 // rest long after the tune has ended.
 pub fn job_text(seed: u32) -> Text {
   var rng = random.new(seed), text = ""
   for number in 0..20 + rng.below(11) {
-    (x, width) = stretch(edit rng, 128)
-    (y, height) = stretch(edit rng, 64)
-    ink = ["dark", "light", "flip", "flip"][rng.below(4)]
-    kind = rng.below(5)
-    if kind >= 3 {
-      text.add("bitmap b{number}\n")
-      for _ in 0..height {
-        for _ in 0..width {
-          text.push(if rng.below(2) == 1 { '#' } else { '.' })
-        }
-
-        text.add("\n")
-      }
-    }
-
-    shape = match kind {
-      0 => "line {ink} {x} {y} {rng.below(128)} {rng.below(64)}"
-      1 | 2 => "box {ink} {x} {y} {width} {height}"
-      3 => "sprite {ink} b{number} {x} {y}"
-      else => "stamp b{number} {x} {y}"
-    }
-
+    shape = any_shape(edit rng, edit text, number, 0, 128)
     from = if rng.below(5) == 0 { 15 + rng.below(10) } else { rng.below(4) }
     text.add("job j{number} from {from} by {from + 1 + rng.below(4)} {shape}\n")
+  }
+
+  text
+}
+
+// A backlog's jobs nearly all overlap, so they seldom pause. These 40 keep to three lanes, of
+// scenery, of what's wanted sooner, and of what's urgent. The more urgent lanes tend to start
+// later.
+pub fn lanes_text(seed: u32) -> Text {
+  var rng = random.new(seed), text = ""
+  for number in 0..40 {
+    (left, columns, from, time) = match rng.below(4) {
+      0 => (0, 64, rng.below(2), 40)
+      1 => (64, 47, 1 + rng.below(2), 20)
+      else => (111, 17, 1 + rng.below(12), 1)
+    }
+
+    shape = any_shape(edit rng, edit text, number, left, columns)
+    text.add("job j{number} from {from} by {from + time + rng.below(3)} {shape}\n")
   }
 
   text

@@ -167,6 +167,17 @@ test "a job that's done on the very cycle of its deadline is on time, and one cy
   })
 }
 
+test "a job that pauses is reported once, and is done after its last row" (
+  seed: u32,
+  voices: Voices,
+  gap: Gap,
+) with scenarios {
+  with_tool(() => {
+    (ran, seen) = play_and_replay(backlog.short_tune(voices), backlog.lanes_text(seed), gap)
+    expect_jobs_reported(backlog.lanes_text(seed), ran, seen)
+  })
+}
+
 const one_note = "voice v 50\nv A4\n"
 
 // Each job's name, and the frame that the saved report says it was done in.

@@ -141,12 +141,39 @@ test "the generated backlogs have late jobs that overlap, and long outlast the t
   expect run.screens.size >= 4 * run.built.song.frames()
 }
 
-test "in a backlog, each job is drawn whole, and each frame has what was painted by then" (
-  seed: u32,
-  voices: Voices,
-  gap: Gap,
-) {
-  run = record_backlog(seed, voices, gap)
+fn record_lanes(seed: u32, voices: Voices, gap: Gap) -> Recording {
+  record(short_tune(voices), jobs.parse(backlog.lanes_text(seed)), gap)
+}
+
+test "in the generated lanes, jobs of each kind pause, some often, and some while another is paused" {
+  gap = each(16, 39, 255)
+  var kinds = Set<Text>(), most_pauses = 0, most_paused = 0
+  for seed in 0..20 {
+    job_list = jobs.parse(backlog.lanes_text(u32(seed)))
+    var pauses = Map<Int, Int>()  // For each job that has begun, and isn't done
+    for stint in program.build(short_tune(1), job_list, gap).plan.stints {
+      shape = job_list[stint.task].shape
+      if stint.rows.end == shape.row_count() {
+        _ = pauses.swap_remove(stint.task)
+        continue
+      }
+
+      kinds.add(match shape {
+        :sprite(_, none, _, _) => "sprite"
+        :sprite(_, _, _, _) => "stamp"
+        else => "box"
+      })
+
+      pauses.increment(stint.task)
+      most_pauses = max(most_pauses, pauses[stint.task])
+      most_paused = max(most_paused, pauses.size)
+    }
+  }
+
+  expect kinds.size == 3 and most_pauses >= 3 and most_paused >= 2
+}
+
+fn expect_drawn_whole(run: Recording) {
   job_list = run.built.job_list
   seen = tracer.run(run.built.rom, run.screens.size * cycles_per_frame)
   expect run.outcome.finishes.map(finish => Int(finish)) == backlog.finishes(seen, job_list.size)
@@ -162,21 +189,47 @@ test "in a backlog, each job is drawn whole, and each frame has what was painted
   expect run.screens.last() == backlog.final_picture(job_list)
 }
 
-test "a backlog leaves the sound as it was, and then adds only silence" (
+test "in a backlog, each job is drawn whole, and each frame has what was painted by then" (
   seed: u32,
   voices: Voices,
   gap: Gap,
 ) {
-  woven = record_backlog(seed, voices, gap)
+  expect_drawn_whole(record_backlog(seed, voices, gap))
+}
 
+test "however often a job pauses, it paints each pixel once, and the picture is the same" (
+  seed: u32,
+  voices: Voices,
+  gap: Gap,
+) {
+  expect_drawn_whole(record_lanes(seed, voices, gap))
+}
+
+fn expect_sound_untouched(woven: Recording) {
   // With no jobs, it's run for just as long.
   var samples = List<i16>()
-  alone = Program { ..program.build(short_tune(voices), [], gap), frames: woven.built.frames }
+  alone = Program {
+    ..program.build(woven.built.song, [], woven.built.gap),
+    frames: woven.built.frames,
+  }
+
   outcome = play(alone, (_, heard) => samples.extend(heard))
   expect woven.samples == samples and woven.outcome.readings == outcome.readings
 
   // The cone takes a few frames to come to rest.
   expect woven.samples[min(10 * 960, woven.samples.size)..].all(sample => sample == 0)
+}
+
+test "a backlog leaves the sound as it was, and then adds only silence" (
+  seed: u32,
+  voices: Voices,
+  gap: Gap,
+) {
+  expect_sound_untouched(record_backlog(seed, voices, gap))
+}
+
+test "pausing never changes the sound" (seed: u32, voices: Voices, gap: Gap) {
+  expect_sound_untouched(record_lanes(seed, voices, gap))
 }
 
 // A job is as urgent as any that has to be painted over it, or over one of those.
@@ -247,6 +300,16 @@ test "in a backlog, each job runs just when it was planned to, the most urgent f
   expect_run_as_planned(program.build(short_tune(voices), jobs.parse(backlog.job_text(seed)), gap))
 }
 
+test "jobs pause and go on just when they were planned to, and only for a more urgent one" (
+  seed: u32,
+  voices: Voices,
+  gap: Gap,
+) {
+  expect_run_as_planned(
+    program.build(short_tune(voices), jobs.parse(backlog.lanes_text(seed)), gap)
+  )
+}
+
 test "a few jobs run just when they were planned to" (voices: Voices, wishes: Wishes, gap: Gap) {
   expect_run_as_planned(program.build(short_tune(voices), jobs_for(wishes), gap))
 }
@@ -255,5 +318,45 @@ test "a job starts when it was planned to, wherever in a slot its frame is shown
   job_list = jobs.parse("job a from 1 by 2 line dark 0 0 9 3\njob b from 2 by 3 box dark 0 0 2 2")
   for gap in 16..=255 {
     expect_run_as_planned(program.build(short_tune(1), job_list, gap))
+  }
+}
+
+// This looks only at what the cartridge paints, and not at the plan.
+fn expect_waits_one_row_at_most(job_text: Str, voices: Voices, gap: Gap) {
+  job_list = jobs.parse(job_text)
+  built = program.build(short_tune(voices), job_list, gap)
+  seen = tracer.run(built.rom, built.frames * cycles_per_frame)
+  painted = backlog.paints(seen, job_list)
+  urgency = urgencies(job_list)
+  for at, finish in backlog.finishes(seen, job_list.size) {
+    var rows_waited = Set<(Int, Int)>()
+    for other, signals in painted {
+      if urgency[other] <= urgency[at] { continue }
+      first = signals.partition_point(signal => signal.cycle <= Int(job_list[at].from) * 96_000)
+      for signal in signals[first..] {
+        if signal.cycle > finish { break }
+        if signal.effect is :paint(_, pixel) {
+          rows_waited.add((other, row_of(job_list[other].shape, pixel)))
+        }
+      }
+    }
+
+    expect rows_waited.size <= 1
+  }
+}
+
+test "a job never waits for more than one row, or one line, of less urgent ones" (
+  seed: u32,
+  voices: Voices,
+  gap: Gap,
+) {
+  expect_waits_one_row_at_most(each(backlog.lanes_text(seed), backlog.job_text(seed)), voices, gap)
+}
+
+test "a job waits for one row at most, wherever in a row its frame is shown" {
+  (width, count) = each((1, 50), (127, 1))
+  scenery = "job scenery from 0 by 9 box flip 1 0 {width} 64\n".repeat(count)
+  for gap in 16..=255 {
+    expect_waits_one_row_at_most(scenery + "job ball from 1 by 2 box dark 0 0 1 2", 1, gap)
   }
 }

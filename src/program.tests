@@ -123,3 +123,28 @@ test "a bitmap is stored once" {
   _ = compile_jobs(edit rom, job_list, 39)
   expect rom == [0, 0x80, 0, 0x40]
 }
+
+// The stamp, which takes several frames, pauses in each of them.
+fn pausing_jobs() -> List<Job> {
+  var text = "bitmap b\n" + "{"#..".repeat(42)}\n".repeat(64) + "job s from 0 by 99 stamp b 0 0\n"
+  for from in 1..=3 {
+    text.add("job dot from {from} by {from + 1} box flip 127 0 1 1\n")
+  }
+
+  jobs.parse(text)
+}
+
+test "a bitmap is stored once, however often its job pauses" {
+  var rom = List<u8>()
+  (plan, _) = compile_jobs(edit rom, pausing_jobs(), 39)
+  expect plan.stints.map(stint => stint.task) == [0, 1, 0, 2, 0, 3, 0]
+  expect rom.size == 64 * 16
+}
+
+test "jobs whose pauses don't fit in a cartridge are refused" {
+  // A note and its rest take 16 bytes.
+  room = rom_limit - build(tune.parse("voice v 50\nv A4"), pausing_jobs(), 39).rom.size
+  longest = "voice v 50\nv A4" + " A4".repeat(room / 16)
+  expect build(tune.parse(longest), pausing_jobs(), 39).rom.size > rom_limit - 16
+  expect build(tune.parse(longest + " A4"), pausing_jobs(), 39) fails TooLarge {}
+}
