@@ -126,6 +126,34 @@ pub fn plan(tasks: [Task], gap: Gap) -> Schedule {
 
   var stints = List<Stint>(), rows_drawn: List<Size> = List.filled(tasks.size, 0), now = 0
   while waiting.first() is some(earliest) {
+    invariant rows_drawn.size == tasks.size
+    invariant is_in_painting_order(tasks, waiting)
+    invariant every j in 0..waiting.size {
+      every i in 0..j { is_urgent_enough(tasks, urgency, waiting[i], waiting[j]) }
+    }
+
+    invariant every at in waiting { rows_drawn[at] < tasks[at].effort.rows }
+    invariant every at, task in tasks { waiting.has(at) or rows_drawn[at] == task.effort.rows }
+    invariant every at, task in tasks {
+      every row in 0..task.effort.rows {
+        times_drawn(stints, at, row) == if row < rows_drawn[at] { 1 } else { 0 }
+      }
+    }
+
+    invariant every stint in stints {
+      stint.task < tasks.size and stint.rows.end <= rows_drawn[stint.task] <= tasks[stint.task].effort.rows
+    }
+
+    invariant every stint in stints {
+      every later in waiting { stint.task == later or may_precede(tasks, stint.task, later) }
+    }
+
+    invariant every j in 0..stints.size {
+      every i in 0..j { may_follow(tasks, stints[i], stints[j]) }
+    }
+
+    decreases tasks.sum(task => task.effort.rows) - rows_drawn.sum()
+
     now = max(now, first_gap(tasks[earliest].from, gap))
     ready = waiting.partition_point(at => first_gap(tasks[at].from, gap) <= now)
     choice = waiting[..ready].find_min_by(at => urgency[at]) else panic("the earliest is ready")
