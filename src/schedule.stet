@@ -62,6 +62,30 @@ spec fn times_drawn(stints: [Stint], at: Int, row: Int) -> Int {
   stints.count(stint => stint.task == at and stint.rows.first <= row < stint.rows.end)
 }
 
+// A task that may begin in the gap `ready` waits for one of the stint's rows at most: the stint
+// began before then, and so did its last row, unless that's its only one.
+spec fn gives_way(stint: Stint, effort: Effort, ready: Int) -> Bool {
+  earlier_rows = stint.rows.end - stint.rows.first - 1
+  stint.start < ready
+    and (earlier_rows == 0 or stint.start + effort.setup + earlier_rows * effort.per_row < ready)
+}
+
+// The stint didn't hold up a more urgent task that's drawn after it.
+spec fn is_fair_to(tasks: [Task], urgency: [u16], gap: Gap, stint: Stint, later: Size) -> Bool {
+  if not (urgency.size == tasks.size and stint.task < tasks.size and later < tasks.size) {
+    return false
+  }
+
+  urgency[stint.task] <= urgency[later]
+    or gives_way(stint, tasks[stint.task].effort, first_gap(tasks[later].from, gap))
+}
+
+fn in_painting_order(tasks: [Task]) -> List<Size> {
+  var order: List<Size> = List.filled_by(tasks.size, at => at)
+  order.sort_by(at => tasks[at].from)
+  order
+}
+
 // A task is as urgent as any that's to be painted over it. That's also what keeps it ahead of them.
 fn urgencies(tasks: [Task], painting_order: [Size]) -> List<u16> {
   proved require is_in_painting_order(tasks, painting_order)
@@ -97,6 +121,8 @@ fn urgencies(tasks: [Task], painting_order: [Size]) -> List<u16> {
 // The row before which a stint stops, if it begins at `first` and has `gaps` until it should give
 // way. It finishes the row that it's on by then, and always draws at least one.
 fn pausing_row(effort: Effort, first: Size, gaps: Int) -> Int {
+  claim result <= first + 1 or effort.setup + (result - first - 1) * effort.per_row < gaps
+
   min(first + max((gaps - effort.setup).ceil_div(effort.per_row), 1), effort.rows)
 }
 
@@ -120,8 +146,24 @@ pub fn plan(tasks: [Task], gap: Gap) -> Schedule {
     every i in 0..j { may_follow(tasks, result.stints[i], result.stints[j]) }
   }
 
-  var waiting: List<Size> = List.filled_by(tasks.size, at => at)
-  waiting.sort_by(at => tasks[at].from)
+  // The stints follow one another, and each lasts as long as its rows need.
+  claim every stint in result.stints {
+    stint.end == stint.start + tasks[stint.task].effort.gaps(stint.rows)
+  }
+
+  claim every j in 0..result.stints.size {
+    every i in 0..j { result.stints[i].end <= result.stints[j].start }
+  }
+
+  // A task that may begin never waits for more than one row of less urgent ones.
+  spec urgency_of = urgencies(tasks, in_painting_order(tasks))
+  claim every j in 0..result.stints.size {
+    every i in 0..j {
+      is_fair_to(tasks, urgency_of, gap, result.stints[i], result.stints[j].task)
+    }
+  }
+
+  var waiting = in_painting_order(tasks)
   urgency = urgencies(tasks, waiting)
 
   var stints = List<Stint>(), rows_drawn: List<Size> = List.filled(tasks.size, 0), now = 0
@@ -141,7 +183,8 @@ pub fn plan(tasks: [Task], gap: Gap) -> Schedule {
     }
 
     invariant every stint in stints {
-      stint.task < tasks.size and stint.rows.end <= rows_drawn[stint.task] <= tasks[stint.task].effort.rows
+      stint.task < tasks.size
+        and stint.rows.end <= rows_drawn[stint.task] <= tasks[stint.task].effort.rows
     }
 
     invariant every stint in stints {
@@ -150,6 +193,22 @@ pub fn plan(tasks: [Task], gap: Gap) -> Schedule {
 
     invariant every j in 0..stints.size {
       every i in 0..j { may_follow(tasks, stints[i], stints[j]) }
+    }
+
+    invariant every stint in stints {
+      stint.end <= now and stint.end == stint.start + tasks[stint.task].effort.gaps(stint.rows)
+    }
+
+    invariant every j in 0..stints.size {
+      every i in 0..j { stints[i].end <= stints[j].start }
+    }
+
+    invariant every stint in stints {
+      every later in waiting { is_fair_to(tasks, urgency, gap, stint, later) }
+    }
+
+    invariant every j in 0..stints.size {
+      every i in 0..j { is_fair_to(tasks, urgency, gap, stints[i], stints[j].task) }
     }
 
     decreases tasks.sum(task => task.effort.rows) - rows_drawn.sum()
