@@ -29,11 +29,10 @@ None.
 - The screen starts light, and has no second buffer, so a frame may show a job half drawn.
 - Each job starts in a fresh gap, and is done when it signals so, which is after it has been over
   every pixel of its shape. That includes a sprite's dots, and may take one more gap.
-- A box, a sprite or a stamp pauses at the end of its row when a strictly more urgent job may begin.
-  It draws at least one row each time that it starts or goes on. A line never pauses.
+- A job draws at least one row each time that it starts or goes on, and never pauses in its last.
 - A paused job is still one job in the summary and the report, and is done after its last row.
-- A pause costs a gap and another copy of the job's code, but not of its bitmap. That code has to
-  fit in the cartridge too. A job that doesn't pause costs nothing more.
+- The code for a job's pauses has to fit in the cartridge too, or the program is refused. A job that
+  doesn't pause has no such code.
 - The cycles that a job lacked are all the drawing cycles between its deadline and its finish,
   whichever job they went to.
 - A line of a tune or a list of jobs ends with LF, CR LF or CR alone, in any mix. Each counts as one

@@ -81,7 +81,8 @@ shows 50 frames a second, numbered from 0. A tune and every deadline must come b
 The voices take turns with the speaker. In its turn, a voice spends 25 cycles on stepping its
 counter, setting the speaker and perhaps loading its next note, and then swaps to the drawing for
 one gap. Each job is compiled to real loops and branches, which are cut into pieces that fill a gap
-exactly. The quicker arm of every branch is padded to match the slower.
+exactly. The quicker arm of every branch is padded to match the slower. So every row's length is
+known, and the pauses are planned before the program runs.
 
 ## What's proved, checked and tested
 
@@ -105,16 +106,21 @@ from src/isa.stet. For any bytes that pass the check, it's **proved** that:
   last pixel, and putting these numbers into the report's lines, are only tested.
 
 It's also proved that every instruction reads back from its bytes, and has no other spelling. And
-the schedule is proved to have each job exactly once, and to keep those whose rectangles overlap in
-order. That it's given each job's real `from`, that a shape stays inside its rectangle, and that the
-cartridge follows the schedule, are only tested.
+the schedule is proved to have each row of each job exactly once, from top to bottom, and to keep
+jobs whose rectangles overlap in order. In it, a job that may begin never waits for more than one
+row, or one line, of less urgent ones. Working out a job's urgency, the gap in which it may begin
+and how long its rows take is only tested. So is that the schedule is given each job's real `from`,
+that a shape stays inside its rectangle, and that the cartridge follows the schedule.
 
 The rest is only **tested**, mostly against plain models on generated inputs. Those include backlogs
-of 20 to 30 jobs, up to the size of the screen, that overlap, run late and outlast the tune.
+of 20 to 30 jobs, up to the size of the screen, that overlap, run late and outlast the tune, and
+lists of 40 in which jobs pause, some of them several times.
 
-- Each job paints the right pixels, in the gaps that were planned for it, with the most urgent
-  first, and the final picture is as if none had been hurried.
-- The sound is the same, sample for sample, whatever is drawn.
+- Each job paints the right pixels, once each, in the gaps that were planned for it, with the most
+  urgent first, and the final picture is as if none had been hurried or paused.
+- A job pauses only for a strictly more urgent one, and the cartridge paints at most one row, or one
+  line, of less urgent jobs while that one waits.
+- The sound is the same, sample for sample, whatever is drawn and however often it pauses.
 - Every note gets the nearest pitch that its counter allows, and starts and stops on time. Played
   alone, it's heard at its reported pitch, and no lower tone is louder.
 - When the saved program.bin is run again from its bytes, it gives the report's late jobs and
