@@ -6,13 +6,18 @@ None.
 ## Rules that must always hold
 1. Every path through the sound loop takes exactly the same number of cycles.
 2. Drawing never changes a note's pitch: a tune sounds the same whatever is drawn, and however often
-   it pauses.
+   it pauses or repeats.
 3. Every late job is reported with the cycles it lacked, and no job that was on time is called late.
+   That includes each round and eraser in report.txt, though the summary names only a line's worst.
 4. Every job is drawn in full, however late, and hurrying one never changes the final picture.
    However often a job pauses, it paints each of its pixels exactly once.
 5. A note is as near to its pitch as the voice's counter allows, and the error that's reported is
    the one that came out of the speaker. A note that's accepted can be heard at that pitch.
 6. A job that may begin never waits for more than one row, or one line, of a less urgent job.
+7. A repeating job paints just what its rounds and erasers would if written by hand, and leaves the
+   same final picture.
+8. Beyond a fixed cost for its line, each round, each eraser and each of their pauses takes at most
+   12 bytes of the cartridge. A list with no repeating job pays nothing for them, in bytes or time.
 
 ## Other rules
 - A note stops an eighth of a step early, so that a repeated note is heard twice.
@@ -37,7 +42,12 @@ None.
   whichever job they went to.
 - A line of a tune or a list of jobs ends with LF, CR LF or CR alone, in any mix. Each counts as one
   line in line numbers.
-- A bitmap has to be listed before the jobs that use it. Jobs may share a name.
+- A bitmap has to be listed before the jobs that use it. Jobs may share a name, and two repeating
+  jobs that do still get a Late line each.
+- No word is reserved. Every word after `then` names a bitmap, even `erase`. Each is checked, even
+  if there are too few rounds to use it, but only those that are used are stored.
+- A mistake in a line is reported even if the list is also too large.
+- A count of late jobs has no commas, in the Drawing line and in `the worst of 1400 late` alike.
 - The output folder is made if it's missing. Earlier outputs are replaced, but an input never is.
 - Each saved file is replaced whole, but one by one, so a run that's stopped or that fails to write
   can leave a new program.bin beside an old report.
