@@ -64,5 +64,10 @@ pub inline fn Cpu.execute(edit self, op: Op, rom: [u8], edit signals: List<Signa
     :paint(ink, pixel) =>
       signals.push(Signal { cycle: @cycles, effect: :paint(ink, @registers[pixel]) })
     :done(job) => signals.push(Signal { cycle: @cycles, effect: :done(job) })
+    :load_byte(to, base, offset) =>
+      @registers[to] = word_at(rom, Int(@registers[base]) + offset) % 256
+    :shown(frame, distance) =>
+      @branch(@cycles >= Int(@registers[frame]) * cycles_per_frame, distance)
+    :finish(job) => signals.push(Signal { cycle: @cycles, effect: :done(@registers[job]) })
   }
 }

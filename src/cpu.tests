@@ -23,6 +23,11 @@ test "a load reads the cartridge, and zeros past its end" {
   expect cpu.registers[1..4] == [0x0201, 3, 0]
 }
 
+test "a byte is loaded without its neighbor" {
+  (cpu, _) = run(blank(), [:set(0, 1), :load_byte(1, 0, 1), :load_byte(2, 0, 9)], [9, 1, 200, 3])
+  expect cpu.registers[1..3] == [200, 0]
+}
+
 test "a branch costs a cycle more when it's taken" {
   (start, _) = run(blank(), [:set(1, 1)])
   cases: List<(Op, Bool)> = [
@@ -32,6 +37,8 @@ test "a branch costs a cycle more when it's taken" {
     (:count(0, 7), false),
     (:reached(0, 7), true),
     (:reached(1, 7), false),
+    (:shown(0, 7), true),
+    (:shown(1, 7), false),
   ]
 
   for (op, is_taken) in cases {
@@ -53,4 +60,16 @@ test "signals carry the cycle at which their instruction ended" {
     Signal { cycle: 16, effect: :paint(:dark, 7) },
     Signal { cycle: 17, effect: :done(3) },
   ]
+}
+
+test "a frame or a job in a register acts as it does in an instruction" (number: u16) {
+  start = Cpu {
+    ..blank(),
+    registers: [number; register_count],
+    cycles: Int(number) * 96_000 - each(2, 3),
+  }
+
+  (direct, direct_signals) = run(start, [:reached(number, 7), :done(number)])
+  (indirect, indirect_signals) = run(start, [:shown(24, 7), :finish(24)])
+  expect indirect.cycles == direct.cycles and indirect_signals == direct_signals
 }

@@ -29,8 +29,11 @@ pub type Op =
   | reached(u16, Distance)               // jumps if that frame has been shown
   | swap(Distance)                       // goes to the link, and leaves there where to come back to
   | speaker(Bool)
-  | paint(Ink, Register)  // paints the pixel whose number is in the register
-  | done(u16)             // tells the outside that a job is finished
+  | paint(Ink, Register)               // paints the pixel whose number is in the register
+  | done(u16)                          // tells the outside that a job is finished
+  | load_byte(Register, Register, u8)  // like `load`, for one byte
+  | shown(Register, Distance)          // like `reached`, for the frame in the register
+  | finish(Register)                   // like `done`, for the job in the register
 
 // A branch takes this much longer when it jumps, which is one reason that its arms need padding.
 pub const taken_penalty = 1
@@ -41,19 +44,20 @@ pub fn Op.cycles(self) -> Int {
 
   match self {
     :wait(more) => 1 + Int(more)
-    :speaker(_) | :done(_) => 1
+    :speaker(_) | :done(_) | :finish(_) => 1
     :set(_, _) | :add(_, _) | :bump(_, _) | :jump(_) | :swap(_) => 2
-    :below(_, _, _) | :count(_, _) | :reached(_, _) => 2
-    :load(_, _, _) => 3
+    :below(_, _, _) | :count(_, _) | :reached(_, _) | :shown(_, _) => 2
+    :load(_, _, _) | :load_byte(_, _, _) => 3
     :paint(_, _) => 8
   }
 }
 
 pub fn Op.size(self) -> Int {
   match self {
-    :wait(_) | :speaker(_) => 2
+    :wait(_) | :speaker(_) | :finish(_) => 2
     :add(_, _) | :jump(_) | :swap(_) | :paint(_, _) | :done(_) => 3
     :set(_, _) | :bump(_, _) | :load(_, _, _) | :count(_, _) => 4
+    :load_byte(_, _, _) | :shown(_, _) => 4
     :below(_, _, _) | :reached(_, _) => 5
   }
 }
@@ -79,6 +83,9 @@ pub fn Op.bytes(self) -> List<u8> {
     :speaker(is_on) => [11, if is_on { 1 } else { 0 }]
     :paint(ink, pixel) => [12, u8(Int(ink)), pixel]
     :done(job) => [13, low(job), high(job)]
+    :load_byte(to, base, offset) => [14, to, base, offset]
+    :shown(frame, d) => [15, frame, low(u16.wrap(d)), high(u16.wrap(d))]
+    :finish(job) => [16, job]
   }
 }
 
@@ -102,6 +109,9 @@ pub fn decode(bytes: [u8]) -> Op? {
     [11, 1, ..] => :speaker(true)
     [12, ink, pixel, ..] => :paint(try Ink.all.get(ink), try Register.of(pixel))
     [13, l, h, ..] => :done(word(l, h))
+    [14, to, base, offset, ..] => :load_byte(try Register.of(to), try Register.of(base), offset)
+    [15, frame, l, h, ..] => :shown(try Register.of(frame), i16.wrap(word(l, h)))
+    [16, job, ..] => :finish(try Register.of(job))
     else => none
   }
 }

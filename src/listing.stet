@@ -18,6 +18,9 @@ fn assembly(op: Op, next: Int) -> Text {
     :speaker(is_on) => "speaker  {if is_on { "on" } else { "off" }}"
     :paint(ink, pixel) => "paint    {ink.name}, r{pixel}"
     :done(job) => "done     {job}"
+    :load_byte(to, base, offset) => "loadbyte r{to}, [r{base} + {offset}]"
+    :shown(frame, distance) => "shown    r{frame}, {(next + distance).hex(4)}"
+    :finish(job) => "finish   r{job}"
   }
 }
 

@@ -82,6 +82,10 @@ pub spec fn State.execute(self, op: Op, rom: [u8]) -> State {
     :speaker(is_on) => State { ..next, effect: :speaker(is_on) }
     :paint(ink, pixel) => State { ..next, effect: :paint(ink, @registers[pixel]) }
     :done(job) => State { ..next, effect: :done(job) }
+    :load_byte(to, base, offset) => next.set(to, byte_at(rom, @registers[base] + offset))
+    :shown(frame, distance) =>
+      next.branch(next.cycles >= @registers[frame] * cycles_per_frame, distance)
+    :finish(job) => State { ..next, effect: :done(@registers[job]) }
   }
 }
 

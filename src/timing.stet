@@ -46,7 +46,7 @@ fn Place.after(self, cycles: Int) -> Place {
 fn exits(address: Int, cell: Cell, pace: Pace) -> (Exit, Exit) {
   next = Exit { address: address + cell.op.size(), place: cell.place.after(cell.op.cycles()) }
   match cell.op {
-    :below(_, _, distance) | :count(_, distance) | :reached(_, distance) =>
+    :below(_, _, distance) | :count(_, distance) | :reached(_, distance) | :shown(_, distance) =>
       (next, Exit { address: next.address + distance, place: next.place.after(taken_penalty) })
     :jump(distance) => {
       target = Exit { ..next, address: next.address + distance }
@@ -65,18 +65,20 @@ fn is_for_voices(register: Register) -> Bool { register < first_drawing_register
 
 // The sound loop uses nothing that the drawing can change.
 pub table may_sound(op: Op) -> Bool {
-  :set(a, _) or :bump(a, _) or :count(a, _)       => is_for_voices(a)
-  :add(a, b) or :load(a, b, _) or :below(a, b, _) => is_for_voices(a) and is_for_voices(b)
+  :set(a, _) or :bump(a, _) or :count(a, _)         => is_for_voices(a)
+  :add(a, b) or :load(a, b, _) or :below(a, b, _)   => is_for_voices(a) and is_for_voices(b)
   :wait(_) or :jump(_) or :reached(_, _) or :swap(_) or :speaker(_) => true
-  :paint(_, _) or :done(_)                        => false
+  :paint(_, _) or :done(_)                          => false
+  :load_byte(_, _, _) or :shown(_, _) or :finish(_) => false
 }
 
 // The drawing changes nothing that the sound loop uses.
 table may_draw(op: Op) -> Bool {
   :set(to, _) or :bump(to, _) or :count(to, _) or :add(to, _) or :load(to, _, _) => not is_for_voices(to)
   :wait(_) or :jump(_) or :below(_, _, _) or :reached(_, _) or :swap(_) => true
-  :paint(_, _) or :done(_) => true
-  :speaker(_)              => false
+  :load_byte(to, _, _) => not is_for_voices(to)
+  :paint(_, _) or :done(_) or :shown(_, _) or :finish(_) => true
+  :speaker(_)          => false
 }
 
 fn Cell.suits_its_place(self, pace: Pace) -> Bool {

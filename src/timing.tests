@@ -35,20 +35,29 @@ test "the gaps have to be evenly spaced, even if the pass is the right length" {
 
 test "the drawing can't touch a voice or the speaker" {
   expect is_accepted([:wait(4)], [:set(24, 1), :wait(2)])
-  op: Op =
-    each(:set(23, 1), :bump(0, 1), :add(0, 24), :count(0, 0), :load(0, 24, 0), :speaker(true))
+  op: Op = each(
+    :set(23, 1),
+    :bump(0, 1),
+    :add(0, 24),
+    :count(0, 0),
+    :load(0, 24, 0),
+    :load_byte(0, 24, 0),
+    :speaker(true),
+  )
   expect not is_accepted([:wait(4)], [op, :wait(u8(4 - op.cycles()))])
 }
 
 test "the sound loop can't read what the drawing writes" {
   expect is_accepted([:add(0, 23), :wait(2)], [:wait(4)])
   expect not is_accepted([:add(0, 24), :wait(2)], [:wait(4)])
+  expect not is_accepted([:load_byte(0, 24, 0), :wait(1)], [:wait(4)])
+  expect not is_accepted([:shown(24, 5), :wait(0), :jump(2), :wait(1)], [:wait(4)])
 }
 
 test "the sound loop can't paint, or finish a job" {
   longer = Pace { period: 19, update: 12, gap: 7 }
   expect check(cartridge([:wait(9)], [:wait(4)]), longer) succeeds
-  op: Op = each(:paint(:dark, 0), :done(0))
+  op: Op = each(:paint(:dark, 0), :done(0), :finish(0))
   expect check(cartridge([op, :wait(u8(9 - op.cycles()))], [:wait(4)]), longer) fails Fault {
     address: 68,
   }
