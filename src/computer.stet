@@ -47,7 +47,7 @@ inline fn step(edit processor: Cpu, chart: Chart, rom: [u8], edit signals: List<
   processor.execute(cell.op, rom, edit signals)
   proof machine.during_step(rom, begun, processor.cycles)
   proof machine.signals_during_step(rom, begun, begun, processor.cycles - 1)
-  cell.op is :swap(_)
+  cell.op.swaps()
 }
 
 // Runs one piece of drawing.

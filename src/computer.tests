@@ -30,3 +30,22 @@ test "a cartridge that wouldn't keep time isn't run" {
     gap: 7,
   }) fails timing.Fault { .. }
 }
+
+test "a subroutine comes back to each of its callers, in the next gap" {
+  // The drawing begins at 73, and the subroutine at 87.
+  drawing: List<Op> = [
+    :call(87),
+    :call(87),
+    :done(2),
+    :wait(3),
+    :swap(-14),
+    :done(1),
+    :wait(1),
+    :leave,
+  ]
+  var computer = Computer(cartridge([:wait(4)], drawing), Pace { period: 14, update: 7, gap: 7 })
+  var signals = List<Signal>()
+  for _ in 0..4 { computer.run_pass(edit signals) }
+  expect signals.map(signal => (signal.cycle, signal.effect))
+    == [(10, :done(1)), (24, :done(1)), (36, :done(2)), (52, :done(1))]
+}

@@ -7,7 +7,8 @@ pub type Effect = speaker(Bool) | paint(Ink, u16) | done(u16)
 // `cycle` is when the instruction that caused it ended.
 pub data Signal { cycle: Int, effect: Effect }
 
-pub data Cpu { pc: Int, link: Int, registers: [u16; register_count], cycles: Int = 0 }
+// `caller` is the address after the last `call`. Until there is one, it's the drawing's start.
+pub data Cpu { pc: Int, link: Int, caller: Int, registers: [u16; register_count], cycles: Int = 0 }
 
 // A cartridge begins with a word each for the pc, the link and the registers.
 pub const header_size = 2 * (2 + register_count)
@@ -32,7 +33,7 @@ pub fn power_on(rom: [u8]) -> Cpu {
 
   var registers = [u16(0); register_count]
   for i in 0..register_count { registers[i] = word_at(rom, 4 + 2 * i) }
-  Cpu { pc: word_at(rom, 0), link: word_at(rom, 2), registers }
+  Cpu { pc: word_at(rom, 0), link: word_at(rom, 2), caller: word_at(rom, 2), registers }
 }
 
 inline fn Cpu.branch(edit self, is_taken: Bool, distance: isa.Distance) {
@@ -69,5 +70,7 @@ pub inline fn Cpu.execute(edit self, op: Op, rom: [u8], edit signals: List<Signa
     :shown(frame, distance) =>
       @branch(@cycles >= Int(@registers[frame]) * cycles_per_frame, distance)
     :finish(job) => signals.push(Signal { cycle: @cycles, effect: :done(@registers[job]) })
+    :call(address) => (@pc, @caller) = (Int(address), @pc)
+    :leave => (@pc, @link) = (@link, @caller)
   }
 }

@@ -1,4 +1,6 @@
-fn blank() -> Cpu { Cpu { pc: 100, link: 200, registers: [0; register_count] } }
+fn blank() -> Cpu {
+  Cpu { pc: 100, link: 200, caller: 300, registers: [0; register_count] }
+}
 
 fn run(take cpu: Cpu, ops: [Op], rom: [u8] = []) -> (Cpu, List<Signal>) {
   var running = cpu, signals = List<Signal>()
@@ -8,7 +10,7 @@ fn run(take cpu: Cpu, ops: [Op], rom: [u8] = []) -> (Cpu, List<Signal>) {
 
 test "the header sets every register" (pc: u16, link: u16, registers: [u16; register_count]) {
   expect header(pc, link, registers).size == header_size
-  expect power_on(header(pc, link, registers)) == Cpu { pc, link, registers }
+  expect power_on(header(pc, link, registers)) == Cpu { pc, link, caller: link, registers }
 }
 
 test "sums wrap at 16 bits" {
@@ -51,6 +53,12 @@ test "a branch costs a cycle more when it's taken" {
 test "a swap goes to the link, and the next one comes back" {
   expect run(blank(), [:swap(10)]).0.pc == 200
   expect run(blank(), [:swap(10), :swap(0)]).0 == Cpu { ..blank(), pc: 113, link: 203, cycles: 4 }
+}
+
+test "a call reaches any address, and leaving is a swap that comes back after it" {
+  expect run(blank(), [:call(65_000)]).0 == Cpu { ..blank(), pc: 65_000, caller: 103, cycles: 2 }
+  expect run(blank(), [:call(65_000), :leave]).0
+    == Cpu { ..blank(), pc: 200, link: 103, caller: 103, cycles: 4 }
 }
 
 test "signals carry the cycle at which their instruction ended" {

@@ -34,6 +34,8 @@ pub type Op =
   | load_byte(Register, Register, u8)  // like `load`, for one byte
   | shown(Register, Distance)          // like `reached`, for the frame in the register
   | finish(Register)                   // like `done`, for the job in the register
+  | call(u16)                          // jumps to that address. Calls don't nest.
+  | leave                              // a `swap` that comes back to just after the last `call`
 
 // A branch takes this much longer when it jumps, which is one reason that its arms need padding.
 pub const taken_penalty = 1
@@ -45,7 +47,7 @@ pub fn Op.cycles(self) -> Int {
   match self {
     :wait(more) => 1 + Int(more)
     :speaker(_) | :done(_) | :finish(_) => 1
-    :set(_, _) | :add(_, _) | :bump(_, _) | :jump(_) | :swap(_) => 2
+    :set(_, _) | :add(_, _) | :bump(_, _) | :jump(_) | :swap(_) | :call(_) | :leave => 2
     :below(_, _, _) | :count(_, _) | :reached(_, _) | :shown(_, _) => 2
     :load(_, _, _) | :load_byte(_, _, _) => 3
     :paint(_, _) => 8
@@ -54,13 +56,17 @@ pub fn Op.cycles(self) -> Int {
 
 pub fn Op.size(self) -> Int {
   match self {
+    :leave => 1
     :wait(_) | :speaker(_) | :finish(_) => 2
-    :add(_, _) | :jump(_) | :swap(_) | :paint(_, _) | :done(_) => 3
+    :add(_, _) | :jump(_) | :swap(_) | :paint(_, _) | :done(_) | :call(_) => 3
     :set(_, _) | :bump(_, _) | :load(_, _, _) | :count(_, _) => 4
     :load_byte(_, _, _) | :shown(_, _) => 4
     :below(_, _, _) | :reached(_, _) => 5
   }
 }
+
+// Whether it passes the turn from the sound loop to the drawing, or back.
+pub fn Op.swaps(self) -> Bool { self is :swap(_) | :leave }
 
 fn low(word: u16) -> u8 { u8(word % 256) }
 fn high(word: u16) -> u8 { u8(word / 256) }
@@ -86,6 +92,8 @@ pub fn Op.bytes(self) -> List<u8> {
     :load_byte(to, base, offset) => [14, to, base, offset]
     :shown(frame, d) => [15, frame, low(u16.wrap(d)), high(u16.wrap(d))]
     :finish(job) => [16, job]
+    :call(address) => [17, low(address), high(address)]
+    :leave => [18]
   }
 }
 
@@ -112,6 +120,8 @@ pub fn decode(bytes: [u8]) -> Op? {
     [14, to, base, offset, ..] => :load_byte(try Register.of(to), try Register.of(base), offset)
     [15, frame, l, h, ..] => :shown(try Register.of(frame), i16.wrap(word(l, h)))
     [16, job, ..] => :finish(try Register.of(job))
+    [17, l, h, ..] => :call(word(l, h))
+    [18, ..] => :leave
     else => none
   }
 }

@@ -13,7 +13,7 @@ test "an instruction that's cut short isn't one" (op: Op) {
 }
 
 test "unknown instructions, registers, levels and inks are refused" {
-  expect decode([each(u8(0), u8(17)), 0, 0, 0, 0]) is none
+  expect decode([each(u8(0), u8(19)), 0, 0, 0, 0]) is none
   expect decode([3, 0, 32]) is none
   expect decode([11, 2]) is none
   expect decode([12, 3, 24]) is none

@@ -21,6 +21,8 @@ fn assembly(op: Op, next: Int) -> Text {
     :load_byte(to, base, offset) => "loadbyte r{to}, [r{base} + {offset}]"
     :shown(frame, distance) => "shown    r{frame}, {(next + distance).hex(4)}"
     :finish(job) => "finish   r{job}"
+    :call(address) => "call     {Int(address).hex(4)}"
+    :leave => "leave"
   }
 }
 
@@ -36,7 +38,7 @@ pub fn text(chart: Chart) -> Text {
 
     listed.add("{address.hex(4)}  {bytes.pad_end(16)}{place.pad_end(10)}")
     listed.add("{assembly(cell.op, address + cell.op.size())}\n")
-    if cell.op is :swap(_) { listed.add("\n") }
+    if cell.op.swaps() { listed.add("\n") }
   }
 
   listed

@@ -19,3 +19,21 @@ test "a listing has the bytes, the cycles and where each jump goes" {
     "",
   ]
 }
+
+test "a listing has a subroutine once, however often it's called" {
+  callers: List<Op> = [:call(84), :call(84), :wait(7), :swap(-11)]
+  subroutine: List<Op> = [:load_byte(24, 31, 8), :shown(24, 2), :finish(24), :leave]
+  rom = cartridge([:wait(4)], callers + subroutine)
+  expect text(timing.check(rom, timing.Pace { period: 17, update: 7, gap: 10 })).lines()[4..] == [
+    "0049  11 54 00        gap 0     call     0054",
+    "004c  11 54 00        gap 0     call     0054",
+    "004f  01 07           gap 0     wait     8",
+    "0051  0a f5 ff        gap 8     swap     0049",
+    "",
+    "0054  0e 18 1f 08     gap 2     loadbyte r24, [r31 + 8]",
+    "0058  0f 18 02 00     gap 5     shown    r24, 005e",
+    "005c  10 18           gap 7     finish   r24",
+    "005e  12              gap 8     leave",
+    "",
+  ]
+}

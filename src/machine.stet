@@ -10,6 +10,7 @@ import ./isa { Op, cycles_per_frame, register_count, taken_penalty }
 pub spec data State {
   pc: Int,
   link: Int,
+  caller: Int,
   registers: [u16; register_count],
   cycles: Int,
   effect: Effect?,
@@ -34,7 +35,14 @@ pub spec fn start(rom: [u8]) -> State {
 
   var registers = [u16(0); register_count]
   for i in 0..register_count { registers[i] = word_at(rom, 4 + 2 * i) }
-  State { pc: word_at(rom, 0), link: word_at(rom, 2), registers, cycles: 0, effect: none }
+  State {
+    pc: word_at(rom, 0),
+    link: word_at(rom, 2),
+    caller: word_at(rom, 2),
+    registers,
+    cycles: 0,
+    effect: none,
+  }
 }
 
 spec fn State.branch(self, is_taken: Bool, distance: Int) -> State {
@@ -86,6 +94,8 @@ pub spec fn State.execute(self, op: Op, rom: [u8]) -> State {
     :shown(frame, distance) =>
       next.branch(next.cycles >= @registers[frame] * cycles_per_frame, distance)
     :finish(job) => State { ..next, effect: :done(@registers[job]) }
+    :call(address) => State { ..next, pc: address, caller: next.pc }
+    :leave => State { ..next, pc: @link, link: @caller, is_drawing: not @is_drawing }
   }
 }
 
@@ -146,6 +156,7 @@ pub spec fn signals(rom: [u8], from: Int, to: Int) -> [Signal] {
 pub spec fn State.matches(self, processor: Cpu) -> Bool {
   @pc == processor.pc
     and @link == processor.link
+    and @caller == processor.caller
     and @registers == processor.registers
     and @cycles == processor.cycles
 }

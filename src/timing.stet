@@ -42,7 +42,8 @@ fn Place.after(self, cycles: Int) -> Place {
   }
 }
 
-// Where the code that an instruction belongs to goes on. The two differ only for a branch.
+// Where the code that an instruction belongs to goes on. The two differ only for a branch or a
+// call.
 fn exits(address: Int, cell: Cell, pace: Pace) -> (Exit, Exit) {
   next = Exit { address: address + cell.op.size(), place: cell.place.after(cell.op.cycles()) }
   match cell.op {
@@ -57,6 +58,12 @@ fn exits(address: Int, cell: Cell, pace: Pace) -> (Exit, Exit) {
       resumed = Exit { address: next.address + distance, place }
       (resumed, resumed)
     }
+    // Any `leave` may come back to any call, so it's the call that answers for that way out.
+    :call(target) => (Exit { ..next, address: target }, Exit { ..next, place: :drawing(0) })
+    :leave => {
+      itself = Exit { address, place: cell.place }
+      (itself, itself)
+    }
     else => (next, next)
   }
 }
@@ -70,6 +77,7 @@ pub table may_sound(op: Op) -> Bool {
   :wait(_) or :jump(_) or :reached(_, _) or :swap(_) or :speaker(_) => true
   :paint(_, _) or :done(_)                          => false
   :load_byte(_, _, _) or :shown(_, _) or :finish(_) => false
+  :call(_) or :leave                                => false
 }
 
 // The drawing changes nothing that the sound loop uses.
@@ -77,7 +85,7 @@ table may_draw(op: Op) -> Bool {
   :set(to, _) or :bump(to, _) or :count(to, _) or :add(to, _) or :load(to, _, _) => not is_for_voices(to)
   :wait(_) or :jump(_) or :below(_, _, _) or :reached(_, _) or :swap(_) => true
   :load_byte(to, _, _) => not is_for_voices(to)
-  :paint(_, _) or :done(_) or :shown(_, _) or :finish(_) => true
+  :paint(_, _) or :done(_) or :shown(_, _) or :finish(_) or :call(_) or :leave => true
   :speaker(_)          => false
 }
 
@@ -90,7 +98,7 @@ fn Cell.suits_its_place(self, pace: Pace) -> Bool {
     }
     :drawing(cycle) => 0 <= cycle < pace.gap
       and may_draw(@op)
-      and (@op is not :swap(_) or cycle + @op.cycles() == pace.gap)
+      and (not @op.swaps() or cycle + @op.cycles() == pace.gap)
   }
 }
 

@@ -79,3 +79,25 @@ test "code that never swaps, or leaves the cartridge, is refused" {
 test "a fault has the address of the instruction that arrives at the wrong time" {
   expect check(cartridge([:wait(3)], [:wait(4)]), pace) fails Fault { address: 70 }
 }
+
+// With this sound loop, the drawing begins at 73.
+test "a subroutine has to fill the rest of its caller's gap" {
+  more = each(u8(1), u8(2), u8(3))
+  expect is_accepted([:wait(4)], [:call(81), :wait(4), :swap(-8), :wait(more), :leave])
+    == (more == 2)
+}
+
+test "the code after a call has to fill a gap of its own" {
+  more = each(u8(2), u8(3), u8(5))
+  expect not is_accepted([:wait(4)], [:call(81), :wait(more), :swap(-8), :wait(2), :leave])
+}
+
+test "a call can't go into the sound loop, to itself or out of the cartridge" {
+  target = u16(each(68, 70, 73, 500))
+  expect not is_accepted([:wait(4)], [:call(target), :wait(4)])
+}
+
+test "the sound loop can't call or leave" {
+  expect not is_accepted([:call(76), :wait(4), :swap(-5), :wait(2)], [:wait(4)])
+  expect not is_accepted([:wait(4), :leave], [:wait(4)])
+}

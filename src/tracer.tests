@@ -23,8 +23,11 @@ pub fn run(rom: [u8], cycles: Int) -> Trace {
 
     next = processor.pc + op.size()
     processor.execute(op, rom, edit seen.signals)
-    if op is :reached(_, _) and processor.pc != next { seen.starts.push(seen.gaps.size) }
-    if op is not :swap(_) { continue }
+    if op is :reached(_, _) | :shown(_, _) and processor.pc != next {
+      seen.starts.push(seen.gaps.size)
+    }
+
+    if not op.swaps() { continue }
     if gap_start.take() is some(start) {
       seen.gaps.push(Span { start, end: processor.cycles })
       if processor.cycles >= cycles { return seen }
