@@ -1,7 +1,8 @@
 // Compiles a job, or some of its rows, into the code that draws it.
+import ./arguments { Arguments }
 import ./block { Block, fork, straight }
 import ./isa { Ink, Op, Register }
-import ./jobs { Area, Bitmap, Job, Point }
+import ./jobs { Area, Bitmap, Job, Point, Shape }
 import ./screen
 import ./sound_loop { Gap }
 import ./timing { first_drawing_register }
@@ -26,6 +27,9 @@ pub data Rows { first: Size, end: Size } where first < end
 
 pub fn all_rows(job: Job) -> Rows { Rows { first: 0, end: job.shape.row_count() } }
 
+// The instructions that put a routine's arguments in their registers, and how many rows it draws.
+data Setup { set_pixel: Op, set_source: Op, set_rows: Op, rows: Int }
+
 fn one(op: Op) -> Block { straight([op]) }
 
 // Adding a negative number's low 16 bits subtracts it.
@@ -38,23 +42,24 @@ fn put_row(edit code: Weaver, area: Area, draw_row: fn(edit Weaver)) {
 
 // Even one row of a taller shape gets a loop, so that it takes just as long as it would among
 // others.
-fn each_row(edit code: Weaver, area: Area, rows: Rows, draw_row: fn(edit Weaver)) {
-  code.put(one(:set(pixel, u16(screen.pixel_at(area.left, area.top + rows.first)))))
+fn each_row(edit code: Weaver, area: Area, setup: Setup, draw_row: fn(edit Weaver)) {
+  code.put(one(setup.set_pixel))
   if area.height() == 1 {
     put_row(edit code, area, draw_row)
   } else {
-    code.put_loop(rows.end - rows.first, rows_left, (edit row) => put_row(edit row, area, draw_row))
+    code.put(one(setup.set_rows))
+    code.put_loop(setup.rows, rows_left, (edit row) => put_row(edit row, area, draw_row))
   }
 }
 
-fn draw_box(edit code: Weaver, ink: Ink, area: Area, rows: Rows) {
-  each_row(edit code, area, rows, (edit row) => {
+fn draw_box(edit code: Weaver, ink: Ink, area: Area, setup: Setup) {
+  each_row(edit code, area, setup, (edit row) => {
     row.unroll(area.width(), pixels_left, [one(:paint(ink, pixel)), bump(pixel, 1)])
   })
 }
 
 // Bresenham's line. It always steps along its longer side, and sometimes along its shorter one.
-fn draw_line(edit code: Weaver, ink: Ink, from: Point, to: Point) {
+fn draw_line(edit code: Weaver, ink: Ink, from: Point, to: Point, setup: Setup) {
   across = ((to.x - from.x).abs(), (to.x - from.x).sign())
   down = ((to.y - from.y).abs(), (to.y - from.y).sign() * screen.width)
   ((long, long_step), (short, short_step)) = if across.0 >= down.0 {
@@ -63,7 +68,7 @@ fn draw_line(edit code: Weaver, ink: Ink, from: Point, to: Point) {
     (down, across)
   }
 
-  code.put(one(:set(pixel, u16(screen.pixel_at(from.x, from.y)))))
+  code.put(one(setup.set_pixel))
   code.put(one(:set(value, u16(long))))
   code.put(one(:set(limit, u16(2 * long))))
   sidestep = block.join([bump(pixel, short_step), bump(value, -2 * long)])
@@ -92,7 +97,7 @@ pub fn bits(rows: Bitmap) -> List<u8> {
   bytes
 }
 
-fn draw_sprite(edit code: Weaver, ink: Ink, paper: Ink?, area: Area, rows: Rows, address: u16) {
+fn draw_sprite(edit code: Weaver, ink: Ink, paper: Ink?, area: Area, setup: Setup) {
   for_dot = if paper is some(paper_ink) { one(:paint(paper_ink, pixel)) } else { block.empty() }
   draw_pixel = [
     fork(distance => :below(value, limit, distance), for_dot, one(:paint(ink, pixel))),
@@ -100,10 +105,9 @@ fn draw_sprite(edit code: Weaver, ink: Ink, paper: Ink?, area: Area, rows: Rows,
     bump(pixel, 1),
   ]
 
-  bytes_per_row = 2 * area.width().ceil_div(word_bits)
-  code.put(one(:set(source, u16(address + rows.first * bytes_per_row))))
+  code.put(one(setup.set_source))
   code.put(one(:set(limit, top_bit)))
-  each_row(edit code, area, rows, (edit row) => {
+  each_row(edit code, area, setup, (edit row) => {
     row.repeat(
       area.width() / word_bits,
       words_left,
@@ -120,9 +124,82 @@ fn draw_word(edit code: Weaver, pixels: Int, draw_pixel: [Block]) {
   code.unroll(pixels, pixels_left, draw_pixel)
 }
 
+fn draw(edit code: Weaver, shape: Shape, setup: Setup) {
+  match shape {
+    :box(ink, area) => draw_box(edit code, ink, area, setup)
+    :line(ink, from, to) => draw_line(edit code, ink, from, to, setup)
+    :sprite(ink, paper, area, _) => draw_sprite(edit code, ink, paper, area, setup)
+  }
+}
+
+// What a routine needs to draw these rows, and to signal `number` if they end the job. `store`
+// returns the address of a sprite's bits in the cartridge.
+pub fn arguments_for<E>(
+  job: Job,
+  rows: Rows,
+  number: u16,
+  store: fn([u8]) -> u16 fails E,
+) -> Arguments {
+  require rows.end <= job.shape.row_count() and number != arguments.pausing
+
+  first_pixel = match job.shape {
+    :box(_, area) | :sprite(_, _, area, _) => screen.pixel_at(area.left, area.top + rows.first)
+    :line(_, from, _) => screen.pixel_at(from.x, from.y)
+  }
+
+  first_bits = match job.shape {
+    :sprite(_, _, area, bitmap) =>
+      store(bits(bitmap)) + rows.first * 2 * area.width().ceil_div(word_bits)
+    :box(_, _) | :line(_, _, _) => 0
+  }
+
+  Arguments {
+    from: job.from,
+    number: if rows.end == job.shape.row_count() { number } else { arguments.pausing },
+    pixel: u16(first_pixel),
+    source: u16(first_bits),
+    rows: u8(rows.end - rows.first),
+  }
+}
+
+// A routine that has its arguments in its instructions.
+fn own_routine(shape: Shape, given: Arguments, gap: Gap) -> Routine {
+  var code = Weaver(gap)
+  code.wait_for(given.from)
+  draw(edit code, shape, Setup {
+    set_pixel: :set(pixel, given.pixel),
+    set_source: :set(source, given.source),
+    set_rows: :set(rows_left, given.rows),
+    rows: given.rows,
+  })
+
+  if given.number != arguments.pausing { code.put(one(:done(given.number))) }
+  code.finish()
+}
+
+// A routine that loads its arguments. So its bytes are the same wherever the shape is, and
+// whichever bitmap and rows it's given.
+fn subroutine(shape: Shape, rows: Int, gap: Gap) -> Routine {
+  var code = Weaver.subroutine(gap)
+  code.put(one(arguments.load(value, :from)))
+  code.wait_for_frame_in(value)
+  draw(edit code, shape, Setup {
+    set_pixel: arguments.load(pixel, :pixel),
+    set_source: arguments.load(source, :source),
+    set_rows: arguments.load(rows_left, :rows),
+    rows,
+  })
+
+  code.put(one(arguments.load(value, :number)))
+  code.put(bump(arguments.cursor, arguments.size))
+  code.put(one(:set(limit, arguments.pausing)))
+  code.put(fork(distance => :below(value, limit, distance), one(:finish(value)), block.empty()))
+  code.leave()
+}
+
 // The routine waits for the job's first frame, draws these rows, and signals `number` if it has
-// drawn the last. It sets every register that it reads, so other jobs may run between two of a
-// job's routines. `store` returns the address of a sprite's bits in the cartridge.
+// drawn the last. Other jobs may run between two of a job's routines, since neither leaves anything
+// in a register for the other. A round or an eraser gets a subroutine, which has to be called.
 pub fn compile<E>(
   job: Job,
   rows: Rows,
@@ -130,24 +207,18 @@ pub fn compile<E>(
   gap: Gap,
   store: fn([u8]) -> u16 fails E,
 ) -> Routine {
-  require rows.end <= job.shape.row_count()
-
-  var code = Weaver(gap)
-  code.wait_for(job.from)
-  match job.shape {
-    :box(ink, area) => draw_box(edit code, ink, area, rows)
-    :line(ink, from, to) => draw_line(edit code, ink, from, to)
-    :sprite(ink, paper, area, bitmap) =>
-      draw_sprite(edit code, ink, paper, area, rows, store(bits(bitmap)))
+  given = arguments_for(job, rows, number, store)
+  if job.is_repeated {
+    subroutine(job.shape, given.rows, gap)
+  } else {
+    own_routine(job.shape, given, gap)
   }
-
-  if rows.end == job.shape.row_count() { code.put(one(:done(number))) }
-  code.finish()
 }
 
-// How many gaps a job's routines take: `setup` before their first row, `per_row` for each, and
-// `ending` more after the job's last.
-pub data Effort { rows: Size, setup: Size, per_row: Size, ending: Size }
+// How many gaps a job's routines take: `setup` whatever their rows, `per_row` for each, and
+// `ending` more after the job's last. The first `lead` of the setup needn't wait for the job's
+// frame.
+pub data Effort { rows: Size, setup: Size, per_row: Size, ending: Size, lead: Size = 0 }
   where rows > 0 and per_row > 0
 
 pub fn Effort.gaps(self, rows: Rows) -> Int {
@@ -163,9 +234,14 @@ fn gaps_for(job: Job, first: Size, end: Size, gap: Gap) -> Int {
 pub fn effort(job: Job, gap: Gap) -> Effort {
   rows = job.shape.row_count()
   whole = gaps_for(job, 0, rows, gap)
-  if rows == 1 { return Effort { rows, setup: 0, per_row: whole, ending: 0 } }
+
+  // A subroutine spends its first gap on finding out which frame to wait for.
+  lead = if job.is_repeated { 1 } else { 0 }
+  if rows == 1 {
+    return Effort { rows, setup: lead, per_row: whole - lead, ending: 0, lead }
+  }
 
   per_row = whole - gaps_for(job, 1, rows, gap)
   setup = gaps_for(job, 0, 1, gap) - per_row
-  Effort { rows, setup, per_row, ending: whole - setup - rows * per_row }
+  Effort { rows, setup, per_row, ending: whole - setup - rows * per_row, lead }
 }

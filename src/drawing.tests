@@ -30,6 +30,20 @@ test "the largest and smallest shapes, in the shortest and longest gaps" {
   expect_drawn(found[0].shape, each(16, 255))
 }
 
+// What job 7 should signal as it draws these rows.
+fn effects_of(shape: Shape, rows: Rows) -> List<Effect> {
+  var expected = strokes(shape)
+    .filter(((_, at)) => rows.first <= row_of(shape, at) < rows.end)
+    .map(((ink, at)) => Effect.paint(ink, u16(at)))
+  if rows.end == shape.row_count() { expected.push(:done(7)) }
+  expected
+}
+
+fn rows_between(shape: Shape, a: u8, b: u8) -> Rows {
+  (one_end, other_end) = (Int(a) % shape.row_count(), Int(b) % shape.row_count())
+  Rows { first: min(one_end, other_end), end: max(one_end, other_end) + 1 }
+}
+
 // The routine is followed by a signal of 8, to show when the next job would begin.
 fn expect_rows_drawn(shape: Shape, rows: Rows, gap: Gap) {
   var stored = List<u8>()
@@ -41,11 +55,7 @@ fn expect_rows_drawn(shape: Shape, rows: Rows, gap: Gap) {
   var next = Weaver(gap)
   next.put(one(:done(8)))
   signals = run_drawing(routine.bytes + next.finish().bytes, gap, routine.gaps + 2, stored)
-  var expected = strokes(shape)
-    .filter(((_, at)) => rows.first <= row_of(shape, at) < rows.end)
-    .map(((ink, at)) => Effect.paint(ink, u16(at)))
-  if rows.end == shape.row_count() { expected.push(:done(7)) }
-  expect signals.map(signal => signal.effect) == expected + [Effect.done(8)]
+  expect signals.map(signal => signal.effect) == effects_of(shape, rows) + [Effect.done(8)]
 
   cost = effort(job_for(shape), gap)
   expect signals[signals.size - 1].cycle / sound_loop.slot_cycles(gap) == cost.gaps(rows)
@@ -58,13 +68,7 @@ test "any run of a shape's rows is painted alone, in the gaps that its effort sa
   b: u8,
   gap: Gap,
 ) {
-  shape = sketch.shape()
-  (one_end, other_end) = (Int(a) % shape.row_count(), Int(b) % shape.row_count())
-  expect_rows_drawn(
-    shape,
-    Rows { first: min(one_end, other_end), end: max(one_end, other_end) + 1 },
-    gap,
-  )
+  expect_rows_drawn(sketch.shape(), rows_between(sketch.shape(), a, b), gap)
 }
 
 test "the first, middle and last rows, alone and together, in every gap" {
@@ -80,3 +84,55 @@ test "the first, middle and last rows, alone and together, in every gap" {
 }
 
 expect bits([[true, false, true], [false, false, true]]) == [0, 0b1010_0000, 0, 0b0010_0000]
+
+// Calls a subroutine that was compiled for the whole shape, and then signals 8.
+fn expect_rows_called(shape: Shape, rows: Rows, gap: Gap) {
+  job = Job { ..job_for(shape), is_repeated: true }
+  var stored = compile(job, all_rows(job), 0, gap, _ => 0).bytes
+  given = arguments_for(job, rows, 7, bytes => {
+    stored.extend(bytes)
+    u16(cpu.header_size + stored.size - bytes.size)
+  })
+
+  var before = Weaver(gap), after = Weaver(gap)
+  before.put(one(:set(arguments.cursor, u16(cpu.header_size + stored.size))))
+  after.put(one(:done(8)))
+  code = before.finish().bytes + Op.call(cpu.header_size).bytes() + after.finish().bytes
+  gaps = effort(job, gap).gaps(rows)
+  signals = run_drawing(code, gap, gaps + 3, stored + given.bytes())
+  expect signals.map(signal => signal.effect) == effects_of(shape, rows) + [Effect.done(8)]
+  expect signals[signals.size - 1].cycle / sound_loop.slot_cycles(gap) == 1 + gaps
+
+  // That's only a few more gaps than by hand, however large the shape.
+  expect gaps <= effort(job_for(shape), gap).gaps(rows) + 3
+}
+
+test "a subroutine paints any run of a shape's rows, in the gaps that its effort says" (
+  sketch: Sketch,
+  a: u8,
+  b: u8,
+  gap: Gap,
+) {
+  expect_rows_called(sketch.shape(), rows_between(sketch.shape(), a, b), gap)
+}
+
+test "a subroutine draws each kind of shape, in every gap" {
+  shape = each(
+    "box flip 3 61 125 3",
+    "box dark 9 9 1 1",
+    "stamp b 5 7",
+    "sprite flip b 111 0",
+    "stamp row 0 0",
+    "line dark 9 9 7 2",
+  )
+  found = jobs.parse(
+    "bitmap b\n#..#.###.#..#.##.\n.##.#...#.##.#..#\nbitmap row\n#.#\njob j from 0 by 1 {shape}"
+  )[0].shape
+  for gap in 16..=255 {
+    for first in 0..found.row_count() {
+      for end in first + 1..=found.row_count() {
+        expect_rows_called(found, Rows { first, end }, gap)
+      }
+    }
+  }
+}

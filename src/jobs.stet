@@ -19,8 +19,15 @@ pub type Shape =
 pub type Bitmap = List<List<Bool>>
 
 // It may begin once the frame `from` has been shown, and should be finished in the frame
-// `deadline`.
-pub data Job { name: Text, line: Int, from: u16, deadline: u16, shape: Shape } where from < deadline
+// `deadline`. `is_repeated` is true for the rounds and erasers of a repeating job.
+pub data Job {
+  name: Text,
+  line: Int,
+  from: u16,
+  deadline: u16,
+  shape: Shape,
+  is_repeated: Bool = false,
+} where from < deadline
 
 pub fn Area.width(self) -> Int { @right - @left + 1 }
 pub fn Area.height(self) -> Int { @bottom - @top + 1 }

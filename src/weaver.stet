@@ -4,7 +4,7 @@ import ./block { Block, straight }
 import ./isa { Distance, Op, Register, taken_penalty }
 import ./sound_loop { Gap }
 
-// Code that begins at the start of a gap, and runs for `gaps` of them once its frame has come.
+// Code that begins at the start of a gap, and runs for `gaps` of them if its frame has come.
 pub data Routine { bytes: List<u8>, gaps: Int }
 
 // `used` is how many cycles of the open gap are filled, and `gaps` how many come before it.
@@ -14,6 +14,9 @@ const swap_cycles = Op.swap(0).cycles()
 const exit_cycles = Op.count(0, 0).cycles() + taken_penalty
 
 pub fn Weaver.new(gap: Gap) -> Weaver { Weaver { gap } }
+
+// Begins code that's reached by a call at the start of a gap.
+pub fn Weaver.subroutine(gap: Gap) -> Weaver { Weaver { gap, used: Op.call(0).cycles() } }
 
 // Fills the rest of a gap, and resumes `back` bytes before this code in the next, or after it.
 fn ending(cycles_left: Int, back: Int?) -> List<u8> {
@@ -60,11 +63,18 @@ pub fn Weaver.wait_for(edit self, frame: u16) {
   @go_back_unless(0, distance => :reached(frame, distance))
 }
 
+// Passes gaps until the frame in a register has been shown. Like `wait_for`, it looks at the clock
+// as a gap begins.
+pub fn Weaver.wait_for_frame_in(edit self, frame: Register) {
+  @end_gap()
+  @go_back_unless(@bytes.size, distance => :shown(frame, distance))
+}
+
 // A loop whose body may have loops of its own. Each round begins a gap, so that all are cut alike.
+// The counter has to hold `rounds` already.
 pub fn Weaver.put_loop(edit self, rounds: Int, counter: Register, body: fn(edit Weaver)) {
   require rounds >= 1
 
-  @put(straight([:set(counter, u16(rounds))]))
   @end_gap()
   top = @bytes.size
   gaps_before = @gaps
@@ -76,7 +86,10 @@ pub fn Weaver.put_loop(edit self, rounds: Int, counter: Register, body: fn(edit 
 // Leaves the loop out if there's only one round, or none.
 pub fn Weaver.repeat(edit self, rounds: Int, counter: Register, body: fn(edit Weaver)) {
   if rounds == 1 { body(edit self) }
-  if rounds > 1 { @put_loop(rounds, counter, body) }
+  if rounds > 1 {
+    @put(straight([:set(counter, u16(rounds))]))
+    @put_loop(rounds, counter, body)
+  }
 }
 
 fn Weaver.put_copies(edit self, copies: Int, body: [Block]) {
@@ -95,4 +108,10 @@ pub fn Weaver.unroll(edit self, times: Int, counter: Register, body: [Block]) {
 pub fn Weaver.finish(take self) -> Routine {
   @end_gap()
   Routine { bytes: @bytes, gaps: @gaps }
+}
+
+// Ends a subroutine. The code after its call begins the next gap.
+pub fn Weaver.leave(self) -> Routine {
+  padding = block.padding(@gap - @used - Op.leave.cycles())
+  Routine { bytes: @bytes + padding.bytes + Op.leave.bytes(), gaps: @gaps + 1 }
 }
