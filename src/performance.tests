@@ -258,7 +258,10 @@ fn expect_run_as_planned(built: Program) {
   seen = tracer.run(built.rom, built.frames * cycles_per_frame)
   finishes = backlog.finishes(seen, job_list.size)
   stints = built.plan.stints
-  expect stints.map(stint => stint.start) == seen.starts
+
+  // A round or an eraser is called a gap before it can look at the clock.
+  leads = job_list.map(job => if job.is_repeated { 1 } else { 0 })
+  expect stints.map(stint => stint.start + leads[stint.task]) == seen.starts
 
   // The drawing looks at the clock 2 cycles into a gap.
   ready_at =
@@ -266,8 +269,9 @@ fn expect_run_as_planned(built: Program) {
   urgency = urgencies(job_list)
   var waiting = List.filled_by(job_list.size, at => at), free = 0, paused: Int? = none
   for stint in stints {
-    expect stint.start == max(free, waiting.map(at => ready_at[at]).min() else 0)
-    ready = waiting.filter(at => ready_at[at] <= stint.start)
+    now = max(free, waiting.map(at => ready_at[at]).min() else 0)
+    expect stint.start == max(free, now - leads[stint.task])
+    ready = waiting.filter(at => ready_at[at] <= now)
     expect ready.min_by(at => (urgency[at], job_list[at].from, at)) == stint.task
     if paused is some(at) { expect urgency[stint.task] < urgency[at] }
 
@@ -319,6 +323,18 @@ test "a job starts when it was planned to, wherever in a slot its frame is shown
   for gap in 16..=255 {
     expect_run_as_planned(program.build(short_tune(1), job_list, gap))
   }
+}
+
+test "jobs that share code are drawn whole and as planned, among those that don't" (
+  seed: u32,
+  voices: Voices,
+  gap: Gap,
+) {
+  job_list =
+    jobs.parse(backlog.lanes_text(seed)).map(job => Job { ..job, is_repeated: job.line % 2 == 0 })
+  run = record(short_tune(voices), job_list, gap)
+  expect_drawn_whole(run)
+  expect_run_as_planned(run.built)
 }
 
 // This looks only at what the cartridge paints, and not at the plan.

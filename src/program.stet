@@ -1,8 +1,10 @@
-// Builds a cartridge: its header, the voices' tones, the bitmaps, the sound loop and the jobs.
+// Builds a cartridge: its header, the voices' tones, the bitmaps and subroutines, the arguments
+// of calls, the sound loop and the jobs.
+import ./arguments
 import ./computer { Computer }
 import ./cpu
-import ./drawing
-import ./isa { cycles_per_frame }
+import ./drawing { Rows }
+import ./isa { Op, cycles_per_frame }
 import ./jobs { Job }
 import ./schedule { Schedule, Task }
 import ./score { Cue }
@@ -31,15 +33,42 @@ fn ensure_room(rom: [u8], more: Int) {
   if rom.size + more > rom_limit { fail TooLarge {} }
 }
 
-// Adds a bitmap to the cartridge once, however many jobs and stints use it, and returns its
-// address.
-fn store(edit rom: List<u8>, edit addresses: Map<List<u8>, u16>, bits: [u8]) -> u16 {
-  if addresses.get(bits) is some(address) { return address }
-  ensure_room(rom, bits.size)
+// Returns the address that the bytes were put at.
+fn append(edit rom: List<u8>, bytes: [u8]) -> u16 {
+  ensure_room(rom, bytes.size)
   address = u16(rom.size)
-  rom.extend(bits)
-  addresses[bits] = address
+  rom.extend(bytes)
   address
+}
+
+// Adds a bitmap or a subroutine to the cartridge once, however many jobs and stints use it, and
+// returns its address.
+fn store(edit rom: List<u8>, edit addresses: Map<List<u8>, u16>, bytes: [u8]) -> u16 {
+  if addresses.get(bytes) is some(address) { return address }
+  address = append(edit rom, bytes)
+  addresses[bytes] = address
+  address
+}
+
+// A stint's own bytes. `call_item` is empty unless its code is a call.
+data Piece { code: List<u8>, call_item: List<u8> = [] }
+
+fn compile_rows(
+  edit rom: List<u8>,
+  edit addresses: Map<List<u8>, u16>,
+  job: Job,
+  rows: Rows,
+  number: u16,
+  gap: Gap,
+) -> Piece {
+  routine = drawing.compile(job, rows, number, gap, bits => store(edit rom, edit addresses, bits))
+  if not job.is_repeated { return Piece { code: routine.bytes } }
+
+  given = drawing.arguments_for(job, rows, number, bits => store(edit rom, edit addresses, bits))
+  Piece {
+    code: Op.call(store(edit rom, edit addresses, routine.bytes)).bytes(),
+    call_item: given.bytes(),
+  }
 }
 
 fn task(job: Job, gap: Gap) -> Task {
@@ -51,36 +80,29 @@ fn task(job: Job, gap: Gap) -> Task {
   }
 }
 
-// Adds the jobs' bitmaps to the cartridge, and returns their schedule and the code that follows it.
-fn compile_jobs(edit rom: List<u8>, job_list: [Job], gap: Gap) -> (Schedule, List<u8>) {
+// The code that follows a schedule, and the table of arguments for its calls.
+data Compiled { plan: Schedule, code: List<u8>, call_table: List<u8> }
+
+// Adds the jobs' bitmaps and subroutines to the cartridge, and returns the rest.
+fn compile_jobs(edit rom: List<u8>, job_list: [Job], gap: Gap) -> Compiled {
   // Pauses only add code, so jobs that don't fit whole are refused before the slower scheduling.
-  var addresses = Map<List<u8>, u16>(), code_size = 0
+  var addresses = Map<List<u8>, u16>(), size = 0
   for number, job in job_list {
-    whole = drawing.compile(
-      job,
-      drawing.all_rows(job),
-      u16(number),
-      gap,
-      bits => store(edit rom, edit addresses, bits),
-    )
-    code_size += whole.bytes.size
-    ensure_room(rom, code_size)
+    whole = compile_rows(edit rom, edit addresses, job, drawing.all_rows(job), u16(number), gap)
+    size += whole.code.size + whole.call_item.size
+    ensure_room(rom, size)
   }
 
   plan = schedule.plan(job_list.map(job => task(job, gap)), gap)
-  var code = List<u8>()
+  var code = List<u8>(), call_table = List<u8>()
   for stint in plan.stints {
-    routine = drawing.compile(
-      job_list[stint.task],
-      stint.rows,
-      u16(stint.task),
-      gap,
-      bits => store(edit rom, edit addresses, bits),
-    )
-    code.extend(routine.bytes)
+    piece =
+      compile_rows(edit rom, edit addresses, job_list[stint.task], stint.rows, u16(stint.task), gap)
+    code.extend(piece.code)
+    call_table.extend(piece.call_item)
   }
 
-  (plan, code)
+  Compiled { plan, code, call_table }
 }
 
 pub fn build(song: Tune, job_list: [Job], gap: Gap) -> Program {
@@ -94,12 +116,13 @@ pub fn build(song: Tune, job_list: [Job], gap: Gap) -> Program {
     sound_loop.add_voice(edit rom, edit registers, voice, tones)
   }
 
-  (plan, drawing_code) = compile_jobs(edit rom, job_list, gap)
+  Compiled { plan, code, call_table } = compile_jobs(edit rom, job_list, gap)
+  if not call_table.is_empty() { registers[arguments.cursor] = append(edit rom, call_table) }
 
   sound_start = rom.size
   rom.extend(sound_loop.code(song.voices.size))
   drawing_start = rom.size
-  rom.extend(drawing_code)
+  rom.extend(code)
   rom.extend(weaver.idle(gap))
   ensure_room(rom, 0)
 

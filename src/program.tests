@@ -136,7 +136,7 @@ fn pausing_jobs() -> List<Job> {
 
 test "a bitmap is stored once, however often its job pauses" {
   var rom = List<u8>()
-  (plan, _) = compile_jobs(edit rom, pausing_jobs(), 39)
+  plan = compile_jobs(edit rom, pausing_jobs(), 39).plan
   expect plan.stints.map(stint => stint.task) == [0, 1, 0, 2, 0, 3, 0]
   expect rom.size == 64 * 16
 }
@@ -147,4 +147,14 @@ test "jobs whose pauses don't fit in a cartridge are refused" {
   longest = "voice v 50\nv A4" + " A4".repeat(room / 16)
   expect build(tune.parse(longest), pausing_jobs(), 39).rom.size > rom_limit - 16
   expect build(tune.parse(longest + " A4"), pausing_jobs(), 39) fails TooLarge {}
+}
+
+test "jobs that share code take 12 bytes for each stint" {
+  var rom = List<u8>(), unpaused = List<u8>()
+  job_list = pausing_jobs().map(job => Job { ..job, is_repeated: true })
+  compiled = compile_jobs(edit rom, job_list, 39)
+  expect compiled.plan.stints.size == 7 and compiled.code.size + compiled.call_table.size == 7 * 12
+
+  _ = compile_jobs(edit unpaused, [job_list[0], Job { ..job_list[1], deadline: 99 }], 39)
+  expect rom == unpaused
 }

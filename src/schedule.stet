@@ -166,7 +166,7 @@ pub fn plan(tasks: [Task], gap: Gap) -> Schedule {
   var waiting = in_painting_order(tasks)
   urgency = urgencies(tasks, waiting)
 
-  var stints = List<Stint>(), rows_drawn: List<Size> = List.filled(tasks.size, 0), now = 0
+  var stints = List<Stint>(), rows_drawn: List<Size> = List.filled(tasks.size, 0), free = 0
   while waiting.first() is some(earliest) {
     invariant rows_drawn.size == tasks.size
     invariant is_in_painting_order(tasks, waiting)
@@ -196,7 +196,7 @@ pub fn plan(tasks: [Task], gap: Gap) -> Schedule {
     }
 
     invariant every stint in stints {
-      stint.end <= now and stint.end == stint.start + tasks[stint.task].effort.gaps(stint.rows)
+      stint.end <= free and stint.end == stint.start + tasks[stint.task].effort.gaps(stint.rows)
     }
 
     invariant every j in 0..stints.size {
@@ -213,23 +213,26 @@ pub fn plan(tasks: [Task], gap: Gap) -> Schedule {
 
     decreases tasks.sum(task => task.effort.rows) - rows_drawn.sum()
 
-    now = max(now, first_gap(tasks[earliest].from, gap))
+    now = max(free, first_gap(tasks[earliest].from, gap))
     ready = waiting.partition_point(at => first_gap(tasks[at].from, gap) <= now)
     choice = waiting[..ready].find_min_by(at => urgency[at]) else panic("the earliest is ready")
     next = waiting[choice]
     effort = tasks[next].effort
+
+    // If the drawing has gaps to spare, it gets a task's lead out of the way in them.
+    start = max(free, now - effort.lead)
     end = if waiting[ready..].first_where(at => urgency[at] < urgency[next]) is some(rival) {
-      pausing_row(effort, rows_drawn[next], first_gap(tasks[rival].from, gap) - now)
+      pausing_row(effort, rows_drawn[next], first_gap(tasks[rival].from, gap) - start)
     } else {
       effort.rows
     }
 
     rows = Rows { first: rows_drawn[next], end }
-    stints.push(Stint { task: next, rows, start: now, end: now + effort.gaps(rows) })
-    now += effort.gaps(rows)
+    free = start + effort.gaps(rows)
+    stints.push(Stint { task: next, rows, start, end: free })
     rows_drawn[next] = end
     if end == effort.rows { _ = waiting.remove(choice) }
   }
 
-  Schedule { stints, gaps: now }
+  Schedule { stints, gaps: free }
 }

@@ -80,6 +80,17 @@ test "a paused task keeps its place among those that are as urgent" {
   expect plan(tasks, 39).order() == [1, 2, 3, 1, 0]
 }
 
+test "a task's lead comes before its frame, if the drawing is free by then" {
+  led = Task {
+    ..task(1, 2, 1, 1),
+    effort: Effort { rows: 1, setup: 1, per_row: 9, ending: 0, lead: 1 },
+  }
+
+  (busy, start) = each((100, 1499), (1499, 1499), (1500, 1500), (1501, 1501))
+  expect plan([task(0, 1, 0, 0, busy), led], 39).in_words()[1]
+    == "1: rows 0..1 in {start}..{start + 10}"
+}
+
 type Few = u8 where it < 5
 
 test "each task is done once, and none is painted before one that it covers" (
