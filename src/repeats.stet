@@ -1,0 +1,148 @@
+// Turns a repeating job into its rounds and erasers, each of which is a job like any other.
+import ./isa { Ink }
+import ./jobs { Area, Bitmap, Job, Point, Shape }
+import ./screen
+
+pub const max_count = 65_535
+
+pub type Count = Int where 1 <= it <= max_count
+pub type Dx = Int where -screen.width < it < screen.width
+pub type Dy = Int where -screen.height < it < screen.height
+
+pub data Repeat {
+  interval: Count,  // In frames
+  times: Count,
+  dx: Dx = 0,
+  dy: Dy = 0,
+  bounce: Area? = none,
+  erases: Bool = false,
+  more_bitmaps: List<Frozen<Bitmap>> = [],  // They take turns after the shape's own.
+}
+
+// A job as it's listed. If it repeats, it has round 0's frames and shape.
+pub data Entry { job: Job, repeat: Repeat? = none }
+
+// Mirrors a position at `low` and `high` until it lies between them.
+fn reflect(position: Int, low: Int, high: Int) -> Int {
+  require low <= high
+
+  room = high - low
+  if room == 0 { return low }
+  there_and_back = (position - low).floor_mod(2 * room)
+  low + min(there_and_back, 2 * room - there_and_back)
+}
+
+// The left and top edges of a round's rectangle, if round 0's is `first`.
+fn Repeat.corner(self, first: Area, round: Int) -> (Int, Int) {
+  (left, top) = (first.left + round * @dx, first.top + round * @dy)
+  walls = @bounce else return (left, top)
+  (
+    reflect(left, walls.left, walls.right + 1 - first.width()),
+    reflect(top, walls.top, walls.bottom + 1 - first.height()),
+  )
+}
+
+// How many of `times` rounds stay on the screen, with this much room before and after the first.
+fn rounds_within(before: Int, after: Int, step: Int, times: Count) -> Int {
+  if step == 0 { return times }
+  (if step < 0 { before } else { after }) / step.abs() + 1
+}
+
+pub type Misfit = off_screen(round: Int) | overdue(round: Int)
+
+// The first round that can't be drawn. It isn't found by trying each, since a short list can ask
+// for billions.
+pub fn Repeat.first_misfit(self, job: Job) -> Misfit? {
+  area = job.shape.area()
+  on_screen = if @bounce is not none {
+    @times
+  } else {
+    min(
+      rounds_within(area.left, screen.width - 1 - area.right, @dx, @times),
+      rounds_within(area.top, screen.height - 1 - area.bottom, @dy, @times),
+    )
+  }
+
+  in_time = (isa.last_frame - Int(job.deadline)) / @interval + 1
+  if min(on_screen, in_time) >= @times { return none }
+  if on_screen <= in_time { :off_screen(on_screen) } else { :overdue(in_time) }
+}
+
+fn shifted_point(point: Point, dx: Int, dy: Int) -> Point {
+  Point { x: point.x + dx, y: point.y + dy }
+}
+
+fn shifted_area(area: Area, dx: Int, dy: Int) -> Area {
+  Area {
+    left: area.left + dx,
+    top: area.top + dy,
+    right: area.right + dx,
+    bottom: area.bottom + dy,
+  }
+}
+
+fn Repeat.shape(self, first: Shape, round: Int) -> Shape {
+  (left, top) = @corner(first.area(), round)
+  (dx, dy) = (left - first.area().left, top - first.area().top)
+  match first {
+    :box(ink, area) => :box(ink, shifted_area(area, dx, dy))
+    :line(ink, from, to) => :line(ink, shifted_point(from, dx, dy), shifted_point(to, dx, dy))
+    :sprite(ink, paper, area, own) => {
+      turn = round % (1 + @more_bitmaps.size)
+      :sprite(
+        ink,
+        paper,
+        shifted_area(area, dx, dy),
+        if turn == 0 { own } else { @more_bitmaps[turn - 1] },
+      )
+    }
+  }
+}
+
+pub fn round_name(job: Job, round: Int) -> Text { "{job.name}#{round}" }
+
+fn Repeat.round(self, job: Job, round: Int) -> Job {
+  Job {
+    name: round_name(job, round),
+    line: job.line,
+    from: u16(job.from + round * @interval),
+    deadline: u16(job.deadline + round * @interval),
+    shape: @shape(job.shape, round),
+    is_repeated: true,
+  }
+}
+
+table undoing(ink: Ink) -> Ink {
+  :flip  => :flip
+  :dark  => :light
+  :light => :dark
+}
+
+fn eraser(drawn: Job, next: Job) -> Job {
+  shape: Shape = match drawn.shape {
+    :box(ink, area) => :box(undoing(ink), area)
+    :line(ink, from, to) => :line(undoing(ink), from, to)
+    :sprite(ink, none, area, rows) => :sprite(undoing(ink), none, area, rows)
+    :sprite(_, some(_), area, _) => :box(:light, area)
+  }
+
+  Job { ..next, name: "{drawn.name}:erase", shape }
+}
+
+// How many rounds and erasers it has.
+pub fn Repeat.job_count(self) -> Int {
+  if @erases { 2 * @times - 1 } else { @times }
+}
+
+// The jobs that it stands for, in the order that they count as listed.
+pub fn Entry.jobs(self) -> List<Job> {
+  repeat = @repeat else return [@job]
+  var all = List<Job>()
+  for round in 0..repeat.times {
+    next = repeat.round(@job, round)
+    if repeat.erases and all.last() is some(drawn) { all.push(eraser(drawn, next)) }
+    all.push(next)
+  }
+
+  all
+}
