@@ -85,6 +85,8 @@ pub fn lanes_text(seed: u32) -> Text {
   text
 }
 
+pub fn jobs_in(text: Str) -> List<Job> { jobs.parse(text).flat_map(entry => entry.jobs()) }
+
 // The cycle at which each job signaled that it was done, which it has to do exactly once.
 pub fn finishes(seen: Trace, count: Int) -> List<Int> {
   done = seen.signals.filter(signal => signal.effect is :done(_))

@@ -27,7 +27,7 @@ test "the largest and smallest shapes, in the shortest and longest gaps" {
   row = "#..#.###".repeat(16)
   shape = each("box flip 0 0 128 64", "stamp big 0 0", "line dark 127 63 0 0", "line dark 5 5 5 5")
   found = jobs.parse("bitmap big\n{"{row}\n".repeat(64)}job j from 0 by 1 {shape}")
-  expect_drawn(found[0].shape, each(16, 255))
+  expect_drawn(found[0].job.shape, each(16, 255))
 }
 
 // What job 7 should signal as it draws these rows.
@@ -78,7 +78,9 @@ test "the first, middle and last rows, alone and together, in every gap" {
   )
   for gap in 16..=255 {
     for first in 0..3 {
-      for end in first + 1..=3 { expect_rows_drawn(found[0].shape, Rows { first, end }, gap) }
+      for end in first + 1..=3 {
+        expect_rows_drawn(found[0].job.shape, Rows { first, end }, gap)
+      }
     }
   }
 }
@@ -127,7 +129,7 @@ test "a subroutine draws each kind of shape, in every gap" {
   )
   found = jobs.parse(
     "bitmap b\n#..#.###.#..#.##.\n.##.#...#.##.#..#\nbitmap row\n#.#\njob j from 0 by 1 {shape}"
-  )[0].shape
+  )[0].job.shape
   for gap in 16..=255 {
     for first in 0..found.row_count() {
       for end in first + 1..=found.row_count() {

@@ -3,10 +3,11 @@ import cli
 import io
 import system
 import ./film { Film }
-import ./jobs { Job }
+import ./jobs
 import ./listing
 import ./performance
 import ./program { Program }
+import ./repeats { Entry }
 import ./report
 import ./sound_loop { Gap }
 import ./source { Mistake }
@@ -34,15 +35,15 @@ fn refusal(file: cli.File, mistake: Mistake) -> Refusal {
   Refusal { message: "{file.text()}{line}: {mistake.message}" }
 }
 
-fn read_jobs(file: cli.File) -> List<Job> {
+fn read_jobs(file: cli.File) -> List<Entry> {
   text = io.read_text(file.path())
   jobs.parse(text) catch mistake { fail refusal(file, mistake) }
 }
 
 fn build(options: Options) -> Program {
   text = io.read_text(options.tune_file.path())
-  job_list = if options.jobs_file is some(file) { read_jobs(file) } else { List<Job>() }
-  program.build(tune.parse(text), job_list, options.gap) catch e {
+  entries = if options.jobs_file is some(file) { read_jobs(file) } else { List<Entry>() }
+  program.build(tune.parse(text), entries, options.gap) catch e {
     fail match e {
       Mistake(mistake) => refusal(options.tune_file, mistake)
       program.TooLarge(_) => Refusal {

@@ -115,7 +115,7 @@ fn play_and_replay(tune_text: Str, job_text: Str, gap: Gap) -> (CommandResult, T
 }
 
 fn expect_jobs_reported(job_text: Str, ran: CommandResult, seen: Trace) {
-  job_list = jobs.parse(job_text)
+  job_list = backlog.jobs_in(job_text)
   var late = List<Text>(), rows = List<Text>()
   for at, finish in backlog.finishes(seen, job_list.size) {
     job = job_list[at]
@@ -278,7 +278,7 @@ test "a backlog's film and sound are those of the saved cartridge" (
     (_, seen) = play_and_replay(backlog.short_tune(voices), backlog.job_text(seed), gap)
     film_frames = viewer.frames(saved("o/frames.gif"))
     expect film_frames == backlog.frames(seen.signals, film_frames.size)
-    expect film_frames.last() == backlog.final_picture(jobs.parse(backlog.job_text(seed)))
+    expect film_frames.last() == backlog.final_picture(backlog.jobs_in(backlog.job_text(seed)))
 
     var cone = speaker.Speaker(), samples = List<i16>()
     for frame in 0..film_frames.size {

@@ -2,6 +2,7 @@ import ./backlog { Voices }
 import ./cpu { Effect }
 import ./ear
 import ./jobs { Job }
+import ./repeats { Entry, Repeat }
 import ./score
 import ./sketches { Sketch, row_of, strokes }
 import ./sound_loop { Gap }
@@ -36,13 +37,15 @@ type Soon = u16 where it < 3
 type Wish { from: Soon, extra_frames: Soon, sketch: Sketch }
 type Wishes = List<Wish> where it.size <= 8
 
-fn jobs_for(wishes: [Wish]) -> List<Job> {
-  wishes.map(wish => Job {
-    name: "j",
-    line: 1,
-    from: wish.from,
-    deadline: wish.from + 1 + wish.extra_frames,
-    shape: wish.sketch.shape(),
+fn jobs_for(wishes: [Wish]) -> List<Entry> {
+  wishes.map(wish => Entry {
+    job: Job {
+      name: "j",
+      line: 1,
+      from: wish.from,
+      deadline: wish.from + 1 + wish.extra_frames,
+      shape: wish.sketch.shape(),
+    },
   })
 }
 
@@ -50,8 +53,8 @@ fn short_tune(voices: Voices) -> tune.Tune { tune.parse(backlog.short_tune(voice
 
 data Recording { built: Program, outcome: Outcome, screens: List<Screen>, samples: List<i16> }
 
-fn record(song: tune.Tune, job_list: [Job], gap: Gap) -> Recording {
-  built = program.build(song, job_list, gap)
+fn record(song: tune.Tune, entries: [Entry], gap: Gap) -> Recording {
+  built = program.build(song, entries, gap)
   var screens = List<Screen>(), samples = List<i16>()
   outcome = play(built, (shown, heard) => {
     screens.push(shown)
@@ -105,9 +108,9 @@ test "the last frame has every job, as if they'd been painted in order" (
   wishes: Wishes,
   gap: Gap,
 ) {
-  job_list = jobs_for(wishes)
-  screens = record(short_tune(voices), job_list, gap).screens
-  expect screens[screens.size - 1] == backlog.final_picture(job_list)
+  entries = jobs_for(wishes)
+  screens = record(short_tune(voices), entries, gap).screens
+  expect screens[screens.size - 1] == backlog.final_picture(entries.map(entry => entry.job))
 }
 
 test "a job isn't seen before its first frame, and is whole in the frame after its finish" (
@@ -149,10 +152,10 @@ test "in the generated lanes, jobs of each kind pause, some often, and some whil
   gap = each(16, 39, 255)
   var kinds = Set<Text>(), most_pauses = 0, most_paused = 0
   for seed in 0..20 {
-    job_list = jobs.parse(backlog.lanes_text(u32(seed)))
+    entries = jobs.parse(backlog.lanes_text(u32(seed)))
     var pauses = Map<Int, Int>()  // For each job that has begun, and isn't done
-    for stint in program.build(short_tune(1), job_list, gap).plan.stints {
-      shape = job_list[stint.task].shape
+    for stint in program.build(short_tune(1), entries, gap).plan.stints {
+      shape = entries[stint.task].job.shape
       if stint.rows.end == shape.row_count() {
         _ = pauses.swap_remove(stint.task)
         continue
@@ -319,9 +322,9 @@ test "a few jobs run just when they were planned to" (voices: Voices, wishes: Wi
 }
 
 test "a job starts when it was planned to, wherever in a slot its frame is shown" {
-  job_list = jobs.parse("job a from 1 by 2 line dark 0 0 9 3\njob b from 2 by 3 box dark 0 0 2 2")
+  entries = jobs.parse("job a from 1 by 2 line dark 0 0 9 3\njob b from 2 by 3 box dark 0 0 2 2")
   for gap in 16..=255 {
-    expect_run_as_planned(program.build(short_tune(1), job_list, gap))
+    expect_run_as_planned(program.build(short_tune(1), entries, gap))
   }
 }
 
@@ -330,17 +333,20 @@ test "jobs that share code are drawn whole and as planned, among those that don'
   voices: Voices,
   gap: Gap,
 ) {
-  job_list =
-    jobs.parse(backlog.lanes_text(seed)).map(job => Job { ..job, is_repeated: job.line % 2 == 0 })
-  run = record(short_tune(voices), job_list, gap)
+  var entries = jobs.parse(backlog.lanes_text(seed))
+  for edit entry in entries {
+    if entry.job.line % 2 == 0 { entry.repeat = Repeat { interval: 1, times: 1 } }
+  }
+
+  run = record(short_tune(voices), entries, gap)
   expect_drawn_whole(run)
   expect_run_as_planned(run.built)
 }
 
 // This looks only at what the cartridge paints, and not at the plan.
 fn expect_waits_one_row_at_most(job_text: Str, voices: Voices, gap: Gap) {
-  job_list = jobs.parse(job_text)
-  built = program.build(short_tune(voices), job_list, gap)
+  built = program.build(short_tune(voices), jobs.parse(job_text), gap)
+  job_list = built.job_list
   seen = tracer.run(built.rom, built.frames * cycles_per_frame)
   painted = backlog.paints(seen, job_list)
   urgency = urgencies(job_list)

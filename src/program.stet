@@ -6,6 +6,7 @@ import ./cpu
 import ./drawing { Rows }
 import ./isa { Op, cycles_per_frame }
 import ./jobs { Job }
+import ./repeats { Entry }
 import ./schedule { Schedule, Task }
 import ./score { Cue }
 import ./slots
@@ -105,7 +106,16 @@ fn compile_jobs(edit rom: List<u8>, job_list: [Job], gap: Gap) -> Compiled {
   Compiled { plan, code, call_table }
 }
 
-pub fn build(song: Tune, job_list: [Job], gap: Gap) -> Program {
+// A call and its arguments.
+const call_size = Op.call(0).size() + arguments.size
+
+// Rounds that can't fit are refused before they're made, since there could be billions.
+fn all_jobs(rom: [u8], entries: [Entry]) -> List<Job> {
+  ensure_room(rom, call_size * entries.sum(entry => entry.repeat?.job_count() else 0))
+  entries.flat_map(entry => entry.jobs())
+}
+
+pub fn build(song: Tune, entries: [Entry], gap: Gap) -> Program {
   pace = sound_loop.pace(song.voices.size, gap)
   cues = song.voices.map(voice => score.cues(voice, song.tempo, pace.period))
 
@@ -116,6 +126,7 @@ pub fn build(song: Tune, job_list: [Job], gap: Gap) -> Program {
     sound_loop.add_voice(edit rom, edit registers, voice, tones)
   }
 
+  job_list = all_jobs(rom, entries)
   Compiled { plan, code, call_table } = compile_jobs(edit rom, job_list, gap)
   if not call_table.is_empty() { registers[arguments.cursor] = append(edit rom, call_table) }
 

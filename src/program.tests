@@ -1,3 +1,4 @@
+import ./backlog { jobs_in }
 import ./cpu { Signal }
 import ./sketches { Sketch }
 import ./tracer
@@ -77,7 +78,7 @@ test "a tune's cartridges have the same music, whatever the jobs" (
   job_list =
     shapes.map(sketch => Job { name: "j", line: 1, from: 0, deadline: 1, shape: sketch.shape() })
   alone = build(quick_tune(parts), [], gap)
-  woven = build(quick_tune(parts), job_list, gap)
+  woven = build(quick_tune(parts), job_list.map(job => Entry { job }), gap)
   expect woven.pace == alone.pace and sound_code(woven) == sound_code(alone)
   expect cpu.power_on(woven.rom).registers == cpu.power_on(alone.rom).registers
 
@@ -118,14 +119,14 @@ test "jobs that don't fit in a cartridge are refused" {
 }
 
 test "a bitmap is stored once" {
-  job_list = jobs.parse("bitmap b\n#.\n.#\n" + "job j from 0 by 1 stamp b 0 0\n".repeat(3))
+  job_list = jobs_in("bitmap b\n#.\n.#\n" + "job j from 0 by 1 stamp b 0 0\n".repeat(3))
   var rom = List<u8>()
   _ = compile_jobs(edit rom, job_list, 39)
   expect rom == [0, 0x80, 0, 0x40]
 }
 
 // The stamp, which takes several frames, pauses in each of them.
-fn pausing_jobs() -> List<Job> {
+fn pausing_jobs() -> List<Entry> {
   var text = "bitmap b\n" + "{"#..".repeat(42)}\n".repeat(64) + "job s from 0 by 99 stamp b 0 0\n"
   for from in 1..=3 {
     text.add("job dot from {from} by {from + 1} box flip 127 0 1 1\n")
@@ -136,7 +137,7 @@ fn pausing_jobs() -> List<Job> {
 
 test "a bitmap is stored once, however often its job pauses" {
   var rom = List<u8>()
-  plan = compile_jobs(edit rom, pausing_jobs(), 39).plan
+  plan = compile_jobs(edit rom, pausing_jobs().map(entry => entry.job), 39).plan
   expect plan.stints.map(stint => stint.task) == [0, 1, 0, 2, 0, 3, 0]
   expect rom.size == 64 * 16
 }
@@ -151,7 +152,7 @@ test "jobs whose pauses don't fit in a cartridge are refused" {
 
 test "jobs that share code take 12 bytes for each stint" {
   var rom = List<u8>(), unpaused = List<u8>()
-  job_list = pausing_jobs().map(job => Job { ..job, is_repeated: true })
+  job_list = pausing_jobs().map(entry => Job { ..entry.job, is_repeated: true })
   compiled = compile_jobs(edit rom, job_list, 39)
   expect compiled.plan.stints.size == 7 and compiled.code.size + compiled.call_table.size == 7 * 12
 
