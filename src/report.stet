@@ -106,16 +106,25 @@ fn jobs_drawn(built: Program, outcome: Outcome) -> List<Drawn> {
   List.filled_by(built.job_list.size, at => job_drawn(built, outcome, at))
 }
 
-fn drawing_summary(drawn: [Drawn]) -> Text {
-  var text = "Drawing  {drawn.size.with_noun("job", "jobs")}, {drawn.count(each => each.lacked is not none)} late\n"
-  for each in drawn {
-    lacked = each.lacked else continue
-    text.add("Late     {printf.replace_control_chars(each.job.name)} (line {each.job.line})")
-    text.add(" lacked {lacked.with_commas()} {if lacked == 1 { "cycle" } else { "cycles" }}:")
-    text.add(" due in frame {each.job.deadline}, done in frame {each.frame}\n")
-  }
+data Late { job: Job, frame: Int, lacked: Int }
 
-  text
+fn late_jobs(drawn: [Drawn]) -> List<Late> {
+  drawn.filter_map(each => Late { job: each.job, frame: each.frame, lacked: try each.lacked })
+}
+
+// One line of the summary, for all the late jobs from one line of the list.
+fn late_line(late: [Late]) -> Text {
+  Late { job, frame, lacked } = late.max_by(each => each.lacked) else panic("one of them was late")
+  "Late     {printf.replace_control_chars(job.name)} (line {job.line})"
+    + " lacked {lacked.with_commas()} {if lacked == 1 { "cycle" } else { "cycles" }}:"
+    + " due in frame {job.deadline}, done in frame {frame}"
+    + if late.size > 1 { ", the worst of {late.size} late\n" } else { "\n" }
+}
+
+fn drawing_summary(drawn: [Drawn]) -> Text {
+  late = late_jobs(drawn)
+  "Drawing  {drawn.size.with_noun("job", "jobs")}, {late.size} late\n"
+    + late.chunks_by(each => each.job.line).map(late_line).join("")
 }
 
 fn job_table(drawn: [Drawn]) -> Text {
