@@ -2,6 +2,7 @@
 import server/scenarios { CommandResult, read_file, read_file_bytes, run_command, write_file }
 import ./backlog { Voices }
 import ./cpu
+import ./parade
 import ./tracer { Trace }
 import ./viewer
 
@@ -117,9 +118,11 @@ fn play_and_replay(tune_text: Str, job_text: Str, gap: Gap) -> (CommandResult, T
   (ran, tracer.run(saved("o/program.bin"), samples * 100))
 }
 
+data LateJob { line: Int, lacked: Int, text: Text }
+
 fn expect_jobs_reported(job_text: Str, ran: CommandResult, seen: Trace) {
   job_list = backlog.jobs_in(job_text)
-  var late = List<Text>(), rows = List<Text>()
+  var late = List<LateJob>(), rows = List<Text>()
   for at, finish in backlog.finishes(seen, job_list.size) {
     job = job_list[at]
     due = Int(job.deadline) * 96_000
@@ -130,15 +133,27 @@ fn expect_jobs_reported(job_text: Str, ran: CommandResult, seen: Trace) {
     )
     if finish > due {
       cycles = if lacked == 1 { "1 cycle" } else { "{lacked.with_commas()} cycles" }
-      late.push(
-        "Late     {job.name} (line {job.line}) lacked {cycles}: due in frame {job.deadline}, done in frame {frame}"
-      )
+      late.push(LateJob {
+        line: job.line,
+        lacked,
+        text: "Late     {job.name} (line {job.line}) lacked {cycles}: due in frame {job.deadline}, done in frame {frame}",
+      })
     }
   }
 
   expect ran.stdout.lines()[3]
     == "Drawing  {job_list.size.with_noun("job", "jobs")}, {late.size} late"
-  expect ran.stdout.lines()[4..].join("\n") == late.join("\n")
+  var named = List<Text>()
+  for at, job in late {
+    is_worst = late[..at].all(other => other.line != job.line or other.lacked < job.lacked)
+      and late[at..].all(other => other.line != job.line or other.lacked <= job.lacked)
+    count = late.count(other => other.line == job.line)
+    if is_worst {
+      named.push(if count == 1 { job.text } else { "{job.text}, the worst of {count} late" })
+    }
+  }
+
+  expect ran.stdout.lines()[4..].join("\n") == named.join("\n")
   report_text = read_file("o/report.txt") else panic("the report wasn't saved")
   expect report_text.starts_with(ran.stdout)
   expect report_text.lines().last_items(rows.size).map(row => row.words().list().join(" ")) == rows
@@ -584,5 +599,17 @@ test "late rounds get one Late line, and each is in the report" with scenarios {
       "flash#1 1 1 2 4 {lacked[1]}",
       "flash#2 1 2 3 6 {lacked[2]}",
     ]
+  })
+}
+
+test "the report says what the saved cartridge really does with each round and eraser" (
+  seed: u32,
+  voices: Voices,
+  gap: Gap,
+) with scenarios {
+  job_text = parade.generate(seed).repeating
+  with_tool(() => {
+    (ran, seen) = play_and_replay(backlog.short_tune(voices), job_text, gap)
+    expect_jobs_reported(job_text, ran, seen)
   })
 }

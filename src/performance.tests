@@ -2,6 +2,7 @@ import ./backlog { Voices }
 import ./cpu { Effect }
 import ./ear
 import ./jobs { Job }
+import ./parade
 import ./repeats { Entry, Repeat }
 import ./score
 import ./sketches { Sketch, row_of, strokes }
@@ -380,5 +381,66 @@ test "a job waits for one row at most, wherever in a row its frame is shown" {
   scenery = "job scenery from 0 by 9 box flip 1 0 {width} 64\n".repeat(count)
   for gap in 16..=255 {
     expect_waits_one_row_at_most(scenery + "job ball from 1 by 2 box dark 0 0 1 2", 1, gap)
+  }
+}
+
+fn record_parade(seed: u32, voices: Voices, gap: Gap) -> Recording {
+  record(short_tune(voices), jobs.parse(parade.generate(seed).repeating), gap)
+}
+
+test "in the generated parades, rounds, erasers and other jobs all pause and run late" {
+  gap = each(16, 39, 255)
+  var paused = Set<(Bool, Bool)>(), late = Set<(Bool, Bool)>()
+  for seed in 0..20 {
+    run = record_parade(u32(seed), 1, gap)
+    for stint in run.built.plan.stints {
+      job = run.built.job_list[stint.task]
+      kind = (job.is_repeated, job.name.ends_with(":erase"))
+      if stint.rows.first > 0 { paused.add(kind) }
+      if run.outcome.finishes[stint.task] > Int(job.deadline) * cycles_per_frame { late.add(kind) }
+    }
+  }
+
+  expect paused.size == 3 and late.size == 3
+}
+
+fn paints_by_job(run: Recording) -> List<List<Effect>> {
+  seen = tracer.run(run.built.rom, run.screens.size * cycles_per_frame)
+  backlog.paints(seen, run.built.job_list).map(painted => painted.map(each => each.effect))
+}
+
+test "a repeating job paints what it would if written by hand, and leaves the same picture" (
+  seed: u32,
+  voices: Voices,
+  gap: Gap,
+) {
+  repeating = record_parade(seed, voices, gap)
+  by_hand = record(short_tune(voices), jobs.parse(parade.generate(seed).by_hand), 39)
+  expect_drawn_whole(repeating)
+  expect paints_by_job(repeating) == paints_by_job(by_hand)
+  expect repeating.screens.last() == by_hand.screens.last()
+}
+
+test "repeating never changes the sound" (seed: u32, voices: Voices, gap: Gap) {
+  expect_sound_untouched(record_parade(seed, voices, gap))
+}
+
+test "rounds and erasers run and pause by the same rules as other jobs" (
+  seed: u32,
+  voices: Voices,
+  gap: Gap,
+) {
+  job_text = parade.generate(seed).repeating
+  expect_run_as_planned(program.build(short_tune(voices), jobs.parse(job_text), gap))
+  expect_waits_one_row_at_most(job_text, voices, gap)
+}
+
+test "a round starts and gives way on time, wherever in a slot or a row a frame is shown" {
+  (width, count) = each((1, 50), (127, 1))
+  job_text = "job scenery from 1 by 9 box flip 1 0 {width} 64 every 1 times 1\n".repeat(count)
+    + "job ball from 2 by 3 box dark 0 0 1 2 every 1 times 2"
+  for gap in 16..=255 {
+    expect_run_as_planned(program.build(short_tune(1), jobs.parse(job_text), gap))
+    expect_waits_one_row_at_most(job_text, 1, gap)
   }
 }

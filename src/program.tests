@@ -1,5 +1,7 @@
 import ./backlog { jobs_in }
 import ./cpu { Signal }
+import ./parade
+import ./repeats { Repeat }
 import ./sketches { Sketch }
 import ./tracer
 
@@ -70,22 +72,39 @@ fn sound_code(built: Program) -> List<(Int, isa.Op)> {
 type Shapes = List<Sketch> where it.size <= 20
 
 // This is the condition under which src/same_sound.stet proves that two cartridges sound alike.
-test "a tune's cartridges have the same music, whatever the jobs" (
-  parts: Band,
-  shapes: Shapes,
-  gap: Gap,
-) {
-  job_list =
-    shapes.map(sketch => Job { name: "j", line: 1, from: 0, deadline: 1, shape: sketch.shape() })
+fn expect_same_music(parts: Band, entries: [Entry], gap: Gap) {
   alone = build(quick_tune(parts), [], gap)
-  woven = build(quick_tune(parts), job_list.map(job => Entry { job }), gap)
+  woven = build(quick_tune(parts), entries, gap)
   expect woven.pace == alone.pace and sound_code(woven) == sound_code(alone)
-  expect cpu.power_on(woven.rom).registers == cpu.power_on(alone.rom).registers
+
+  // If a job repeats, the drawing's last register points to its table.
+  alike = if entries.all(entry => entry.repeat is none) { 32 } else { 31 }
+  expect cpu.power_on(woven.rom).registers[..alike] == cpu.power_on(alone.rom).registers[..alike]
 
   // By this time, each voice has loaded its last rest, which leads only to itself.
   loads = tracer.run(alone.rom, 5 * 72_000).loads
   expect loads.is_empty() == alone.cues.all(cues => cues.is_empty())
   for address in loads { expect woven.rom.le16(address) == alone.rom.le16(address) }
+}
+
+fn job_for(sketch: Sketch) -> Job {
+  Job { name: "j", line: 1, from: 0, deadline: 1, shape: sketch.shape() }
+}
+
+test "a tune's cartridges have the same music, whatever the jobs" (
+  parts: Band,
+  shapes: Shapes,
+  gap: Gap,
+) {
+  expect_same_music(parts, shapes.map(sketch => Entry { job: job_for(sketch) }), gap)
+}
+
+test "a tune's cartridges have the same music, however the jobs repeat" (
+  parts: Band,
+  seed: u32,
+  gap: Gap,
+) {
+  expect_same_music(parts, jobs.parse(parade.generate(seed).repeating), gap)
 }
 
 test "a note that outlasts its timer goes on without a break" {
@@ -158,4 +177,52 @@ test "jobs that share code take 12 bytes for each stint" {
 
   _ = compile_jobs(edit unpaused, [job_list[0], Job { ..job_list[1], deadline: 99 }], 39)
   expect rom == unpaused
+}
+
+type Rounds = Int where 2 <= it <= 50
+
+test "each further round and eraser takes 12 bytes, whatever the shape and the gap" (
+  sketch: Sketch,
+  times: Rounds,
+  erases: Bool,
+  gap: Gap,
+) {
+  sizes = [2, times].map(rounds => {
+    entry = Entry { job: job_for(sketch), repeat: Repeat { interval: 1, times: rounds, erases } }
+    build(tune.parse("voice v 50"), [entry], gap).rom.size
+  })
+
+  expect sizes[1] - sizes[0] == (times - 2) * if erases { 24 } else { 12 }
+}
+
+test "once each bitmap has had its turn, moving and pausing take 12 bytes a stint" (
+  seed: u32,
+  gap: Gap,
+) {
+  var entries =
+    jobs.parse(parade.generate(seed).repeating).filter(entry => entry.repeat?.bounce is not none)
+  fixed_costs = [3, 20].map(times => {
+    for edit entry in entries {
+      if edit entry.repeat is some(repeat) { repeat.times = times }
+    }
+
+    built = build(tune.parse("voice v 50"), entries, gap)
+    built.rom.size - 12 * built.plan.stints.size
+  })
+
+  expect fixed_costs[0] == fixed_costs[1]
+}
+
+fn build_dots(times: Int) -> Program {
+  build(
+    tune.parse("voice v 50"),
+    jobs.parse("job j from 0 by 1 box flip 0 0 1 1 every 1 times {times}"),
+    39,
+  )
+}
+
+test "rounds are refused only when there's no room for them" {
+  most = 1 + (rom_limit - build_dots(1).rom.size) / 12
+  expect build_dots(most).rom.size > rom_limit - 12
+  for times in most + 1..most + 30 { expect build_dots(times) fails TooLarge {} }
 }

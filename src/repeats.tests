@@ -1,3 +1,6 @@
+import ./backlog { jobs_in }
+import ./parade
+
 const bitmaps = "bitmap a\n#.\nbitmap b\n.#\nbitmap c\n##\n"
 
 fn job_for(shape: Str) -> Job { jobs.parse("{bitmaps}job j from 3 by 5 {shape}")[0].job }
@@ -69,4 +72,10 @@ test "a round may touch each edge of the screen, and be due in the last frame" {
   )
   expect repeat.first_misfit(job) is none
   expect Repeat { ..repeat, times: each(4, 65_535) }.first_misfit(job) == misfit
+}
+
+test "a list stands for the jobs that would be written by hand" (seed: u32) {
+  lists = parade.generate(seed)
+  expect jobs_in(lists.repeating).map(job => Job { ..job, line: 0, is_repeated: false })
+    == jobs_in(lists.by_hand).map(job => Job { ..job, line: 0 })
 }
