@@ -43,34 +43,84 @@ inline fn Cpu.branch(edit self, is_taken: Bool, distance: isa.Distance) {
   }
 }
 
-// Runs `op`, which is the instruction at the pc.
-pub inline fn Cpu.execute(edit self, op: Op, rom: [u8], edit signals: List<Signal>) {
+inline fn Cpu.advance(edit self, op: Op) {
   @pc += op.size()
   @cycles += op.cycles()
+}
+
+// Runs `op`, which is the instruction at the pc. Each arm advances for itself, since there the size
+// and the cost are constants. Doing that once, before the match, makes a run twice as slow.
+pub inline fn Cpu.execute(edit self, op: Op, rom: [u8], edit signals: List<Signal>) {
   match op {
-    :wait(_) => {}
-    :set(to, n) => @registers[to] = n
-    :add(to, from) => @registers[to] = @registers[to] +% @registers[from]
-    :bump(to, n) => @registers[to] = @registers[to] +% n
-    :load(to, base, offset) => @registers[to] = word_at(rom, Int(@registers[base]) + offset)
-    :jump(distance) => @pc += distance
-    :below(a, b, distance) => @branch(@registers[a] < @registers[b], distance)
+    :wait(_) => @advance(op)
+    :set(to, n) => {
+      @advance(op)
+      @registers[to] = n
+    }
+    :add(to, from) => {
+      @advance(op)
+      @registers[to] = @registers[to] +% @registers[from]
+    }
+    :bump(to, n) => {
+      @advance(op)
+      @registers[to] = @registers[to] +% n
+    }
+    :load(to, base, offset) => {
+      @advance(op)
+      @registers[to] = word_at(rom, Int(@registers[base]) + offset)
+    }
+    :jump(distance) => {
+      @advance(op)
+      @pc += distance
+    }
+    :below(a, b, distance) => {
+      @advance(op)
+      @branch(@registers[a] < @registers[b], distance)
+    }
     :count(counter, distance) => {
+      @advance(op)
       @registers[counter] = @registers[counter] -% 1
       @branch(@registers[counter] == 0, distance)
     }
-    :reached(frame, distance) => @branch(@cycles >= Int(frame) * cycles_per_frame, distance)
-    :swap(distance) => (@pc, @link) = (@link, @pc + distance)
-    :speaker(is_on) => signals.push(Signal { cycle: @cycles, effect: :speaker(is_on) })
-    :paint(ink, pixel) =>
+    :reached(frame, distance) => {
+      @advance(op)
+      @branch(@cycles >= Int(frame) * cycles_per_frame, distance)
+    }
+    :swap(distance) => {
+      @advance(op)
+      (@pc, @link) = (@link, @pc + distance)
+    }
+    :speaker(is_on) => {
+      @advance(op)
+      signals.push(Signal { cycle: @cycles, effect: :speaker(is_on) })
+    }
+    :paint(ink, pixel) => {
+      @advance(op)
       signals.push(Signal { cycle: @cycles, effect: :paint(ink, @registers[pixel]) })
-    :done(job) => signals.push(Signal { cycle: @cycles, effect: :done(job) })
-    :load_byte(to, base, offset) =>
+    }
+    :done(job) => {
+      @advance(op)
+      signals.push(Signal { cycle: @cycles, effect: :done(job) })
+    }
+    :load_byte(to, base, offset) => {
+      @advance(op)
       @registers[to] = word_at(rom, Int(@registers[base]) + offset) % 256
-    :shown(frame, distance) =>
+    }
+    :shown(frame, distance) => {
+      @advance(op)
       @branch(@cycles >= Int(@registers[frame]) * cycles_per_frame, distance)
-    :finish(job) => signals.push(Signal { cycle: @cycles, effect: :done(@registers[job]) })
-    :call(address) => (@pc, @caller) = (Int(address), @pc)
-    :leave => (@pc, @link) = (@link, @caller)
+    }
+    :finish(job) => {
+      @advance(op)
+      signals.push(Signal { cycle: @cycles, effect: :done(@registers[job]) })
+    }
+    :call(address) => {
+      @advance(op)
+      (@pc, @caller) = (Int(address), @pc)
+    }
+    :leave => {
+      @advance(op)
+      (@pc, @link) = (@link, @caller)
+    }
   }
 }
