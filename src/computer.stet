@@ -11,6 +11,8 @@ pub type Computer { pub readonly rom: List<u8>, pub readonly chart: Chart, pub r
   claim @chart.clears(@rom)
   // Between passes, the sound loop is at its start, and the drawing is between two pieces.
   claim @cpu.pc == @chart.loop_start and @chart.place_at(@cpu.link) == :drawing(0)
+  // So is the place that a subroutine would leave to.
+  claim @chart.place_at(@cpu.caller) == :drawing(0)
   // It's just where the plain machine would be by now, if that were given the same bytes.
   claim is_faithful(@cpu, @rom)
 
@@ -53,6 +55,7 @@ inline fn step(edit processor: Cpu, chart: Chart, rom: [u8], edit signals: List<
 // Runs one piece of drawing.
 fn run_gap(edit processor: Cpu, chart: Chart, rom: [u8], edit signals: List<Signal>) {
   proved require chart.is_right() and chart.place_at(processor.pc) == :drawing(0)
+  proved require chart.place_at(processor.caller) == :drawing(0)
   proved require chart.is_of(rom) and is_faithful(processor, rom)
 
   claim terminates
@@ -60,6 +63,7 @@ fn run_gap(edit processor: Cpu, chart: Chart, rom: [u8], edit signals: List<Sign
   claim signals == old signals + machine.signals(rom, old processor.cycles, processor.cycles)
   claim processor.cycles == old processor.cycles + chart.pace.gap
   claim processor.pc == old processor.link and chart.place_at(processor.link) == :drawing(0)
+  claim chart.place_at(processor.caller) == :drawing(0)
 
   // Whatever is drawn, the voices and the speaker are left alone.
   claim same_voices(processor, old processor)

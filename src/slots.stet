@@ -53,6 +53,7 @@ pub spec fn is_on_time(chart: Chart, state: State) -> Bool {
   due = sound_due(chart, state)
   place_of(chart, sound_pc(state)) is some(:sound(cycle))
     and cycle == due % pace.period
+    and place_of(chart, state.caller) == :drawing(0)
     and if state.is_drawing {
       place_of(chart, state.pc) is some(:drawing(_)) and due % pace.slot() == 0
     } else {
