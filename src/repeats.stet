@@ -23,17 +23,87 @@ pub data Repeat {
 pub data Entry { job: Job, repeat: Repeat? = none }
 
 // Mirrors a position at `low` and `high` until it lies between them.
+spec fn mirrored(position: Int, low: Int, high: Int) -> Int {
+  claim low <= result <= max(low, high)
+  decreases max(max(low - position, position - high), 0)
+
+  if low >= high { return low }
+  if position < low { return mirrored(2 * low - position, low, high) }
+  if position > high { return mirrored(2 * high - position, low, high) }
+  position
+}
+
+proof fn mirroring_repeats(position: Int, low: Int, high: Int) {
+  require low < high
+
+  spec there_and_back = (position - low).floor_mod(2 * (high - low))
+  claim mirrored(position, low, high)
+    == low + min(there_and_back, 2 * (high - low) - there_and_back)
+
+  decreases max(max(low - position, position - high), 0)
+
+  if position < low { mirroring_repeats(2 * low - position, low, high) }
+  if position > high { mirroring_repeats(2 * high - position, low, high) }
+}
+
+// Where the rules put a round's left and top edges, if round 0's rectangle is `first`.
+spec fn Repeat.place(self, first: Area, round: Int) -> (Int, Int) {
+  (left, top) = (first.left + round * @dx, first.top + round * @dy)
+  walls = @bounce else return (left, top)
+  (
+    mirrored(left, walls.left, walls.right - (first.right - first.left)),
+    mirrored(top, walls.top, walls.bottom - (first.bottom - first.top)),
+  )
+}
+
+spec fn Repeat.is_on_screen(self, first: Area, round: Int) -> Bool {
+  (left, top) = @place(first, round)
+  0 <= left
+    and left + first.right - first.left < 128
+    and 0 <= top
+    and top + first.bottom - first.top < 64
+}
+
+spec fn Repeat.is_in_time(self, job: Job, round: Int) -> Bool {
+  job.deadline + round * @interval <= 65_535
+}
+
+spec fn Repeat.fits_until(self, job: Job, end: Int) -> Bool {
+  every round in 0..end {
+    @is_on_screen(job.shape.area(), round) and @is_in_time(job, round)
+  }
+}
+
+// `made` has the rectangle and the frames of the job at this position among the rounds and erasers.
+spec fn Repeat.is_placed(self, job: Job, at: Int, made: Job) -> Bool {
+  (round, timed_as) = if @erases { (at / 2, (at + 1) / 2) } else { (at, at) }
+  @has_area(job, round, made.shape.area())
+    and made.from == job.from + timed_as * @interval
+    and made.deadline == job.deadline + timed_as * @interval
+}
+
+spec fn Repeat.has_area(self, job: Job, round: Int, area: Area) -> Bool {
+  first = job.shape.area()
+  (area.left, area.top) == @place(first, round)
+    and area.right - area.left == first.right - first.left
+    and area.bottom - area.top == first.bottom - first.top
+}
+
 fn reflect(position: Int, low: Int, high: Int) -> Int {
   require low <= high
+  claim result == mirrored(position, low, high)
 
   room = high - low
   if room == 0 { return low }
+  proof mirroring_repeats(position, low, high)
   there_and_back = (position - low).floor_mod(2 * room)
   low + min(there_and_back, 2 * room - there_and_back)
 }
 
 // The left and top edges of a round's rectangle, if round 0's is `first`.
 fn Repeat.corner(self, first: Area, round: Int) -> (Int, Int) {
+  claim result == @place(first, round)
+
   (left, top) = (first.left + round * @dx, first.top + round * @dy)
   walls = @bounce else return (left, top)
   (
@@ -53,6 +123,15 @@ pub type Misfit = off_screen(round: Int) | overdue(round: Int)
 // The first round that can't be drawn. It isn't found by trying each, since a short list can ask
 // for billions.
 pub fn Repeat.first_misfit(self, job: Job) -> Misfit? {
+  require if @bounce is some(walls) { walls.holds(job.shape.area()) }
+  claim match result {
+    none => @fits_until(job, @times)
+    some(:off_screen(round)) =>
+      0 <= round < @times and @fits_until(job, round) and not @is_on_screen(job.shape.area(), round)
+    some(:overdue(round)) =>
+      0 <= round < @times and @fits_until(job, round) and not @is_in_time(job, round)
+  }
+
   area = job.shape.area()
   on_screen = if @bounce is not none {
     @times
@@ -136,9 +215,22 @@ pub fn Repeat.job_count(self) -> Int {
 
 // The jobs that it stands for, in the order that they count as listed.
 pub fn Entry.jobs(self) -> List<Job> {
+  claim if @repeat is some(repeating) {
+    result.size == repeating.times + (if repeating.erases { repeating.times - 1 } else { 0 })
+      and every at, made in result { repeating.is_placed(@job, at, made) }
+  }
+
+  // However fast it moves, nothing of a job that bounces is ever outside its area.
+  claim if @repeat?.bounce is some(walls) {
+    every made in result { walls.holds(made.shape.area()) }
+  }
+
   repeat = @repeat else return [@job]
   var all = List<Job>()
   for round in 0..repeat.times {
+    invariant all.size == if repeat.erases { max(2 * round - 1, 0) } else { round }
+    invariant every at, made in all { repeat.is_placed(@job, at, made) }
+
     next = repeat.round(@job, round)
     if repeat.erases and all.last() is some(drawn) { all.push(eraser(drawn, next)) }
     all.push(next)
