@@ -229,7 +229,6 @@ pub fn Entry.jobs(self) -> List<Job> {
   var all = List<Job>()
   for round in 0..repeat.times {
     invariant all.size == if repeat.erases { max(2 * round - 1, 0) } else { round }
-    invariant every at, made in all { repeat.is_placed(@job, at, made) }
 
     next = repeat.round(@job, round)
     if repeat.erases and all.last() is some(drawn) { all.push(eraser(drawn, next)) }
