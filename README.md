@@ -72,17 +72,50 @@ of pixels that it's on. A line finishes first. A paused job waits like any other
 its next row once it's again the most urgent. Each pause costs a gap, and another copy of the job's
 code in the cartridge, but not of its bitmap.
 
+## Jobs that repeat
+
+    job ball from 0 by 1 sprite flip ball 4 20 every 1 times 640 move 3 -2 bounce 0 11 128 45 erase then squashed
+
+That's from examples/bounce.jobs, which moves all through the example tune. Any shape may be
+followed by these parts, in this order. Those in brackets are optional.
+
+    every N times K [move DX DY [bounce X Y W H]] [erase] [then BITMAP...]
+
+| Part | What it does |
+|-|-|
+| `every`, `times` | The job has K rounds, numbered from 0. Round i has i × N added to its `from` and `by`. N and K are from 1 to 65,535. |
+| `move` | Round i is shifted by i × DX and i × DY. DX is from -127 to 127, and DY from -63 to 63. |
+| `bounce` | The shape's rectangle is reflected to stay in this area, which has to hold round 0. If its left edge can lie from 10 to 15, then 17 becomes 13, and 8 becomes 12. In a direction with no room, it stays put. The shape is never mirrored. |
+| `erase` | Every round but the last has an eraser, with the next round's `from` and `by`. It paints its round's shape again, with flip for flip, light for dark and dark for light. A stamp's eraser is a light box. |
+| `then` | A sprite or a stamp uses its own bitmap and then these, in turn, over and over. All must be the same size. |
+
+Every round has to be on the screen, and due by frame 65,535. If not, the first that isn't is named.
+
+Each round and each eraser is a job, with its own rectangle, urgency, pauses and row in the report.
+They count as listed at their line, as `ball#0`, `ball#0:erase`, `ball#1` and so on. The summary
+counts them all, but has one Late line at most for a repeating job. It's for the one that lacked the
+most cycles, or the first of those. If several were late, it ends like `, the worst of 14 late`.
+
+A line's rounds share their code, and so do its erasers. Beyond that and its bitmaps, each round,
+each eraser and each of their pauses takes 12 bytes, and up to three gaps more than it would if it
+were written by hand.
+
 ## The computer
 
-It runs at 4.8 MHz, with 32 registers of 16 bits, 13 instructions (src/isa.stet) and a cartridge of
-64 KiB, which holds about 4,000 notes or several hundred jobs. Its screen is 128 by 64 pixels, and
-shows 50 frames a second, numbered from 0. A tune and every deadline must come by frame 65,535.
+It runs at 4.8 MHz, with 32 registers of 16 bits, 18 instructions (src/isa.stet) and a cartridge of
+64 KiB, which holds about 4,000 notes, several hundred jobs, or about 5,400 rounds and erasers. Its
+screen is 128 by 64 pixels, and shows 50 frames a second, numbered from 0. A tune and every deadline
+must come by frame 65,535.
 
 The voices take turns with the speaker. In its turn, a voice spends 25 cycles on stepping its
 counter, setting the speaker and perhaps loading its next note, and then swaps to the drawing for
 one gap. Each job is compiled to real loops and branches, which are cut into pieces that fill a gap
 exactly. The quicker arm of every branch is padded to match the slower. So every row's length is
 known, and the pauses are planned before the program runs.
+
+A round or an eraser is a 3-byte call of a subroutine, which loads its frame, job, place, bitmap and
+rows from the next 9 bytes of a table. Like the notes and the bitmaps, that table isn't in
+program.txt.
 
 ## What's proved, checked and tested
 
@@ -112,15 +145,25 @@ row, or one line, of less urgent ones. Working out a job's urgency, the gap in w
 and how long its rows take is only tested. So is that the schedule is given each job's real `from`,
 that a shape stays inside its rectangle, and that the cartridge follows the schedule.
 
+A repeating job is proved to become the right number of rounds and erasers, in order, each with the
+rectangle and the frames that the rules give it. If it bounces, none of those rectangles is ever
+outside its area. The search for a round that's off the screen or due too late is proved to find the
+first, if there is one, and otherwise none. Their names, inks and bitmaps, which way a line slopes,
+and the wording of a refusal are only tested.
+
 The rest is only **tested**, mostly against plain models on generated inputs. Those include backlogs
-of 20 to 30 jobs, up to the size of the screen, that overlap, run late and outlast the tune, and
-lists of 40 in which jobs pause, some of them several times.
+of 20 to 30 jobs, up to the size of the screen, that overlap, run late and outlast the tune, lists
+of 40 in which jobs pause, some of them several times, and lists in which rounds, erasers and other
+jobs pause and run late together.
 
 - Each job paints the right pixels, once each, in the gaps that were planned for it, with the most
   urgent first, and the final picture is as if none had been hurried or paused.
 - A job pauses only for a strictly more urgent one, and the cartridge paints at most one row, or one
   line, of less urgent jobs while that one waits.
-- The sound is the same, sample for sample, whatever is drawn and however often it pauses.
+- A repeating job paints what its rounds and erasers would if written by hand, and leaves the same
+  picture. Each of them, and each pause, takes 12 bytes and at most three more gaps.
+- The sound is the same, sample for sample, whatever is drawn and however often it pauses or
+  repeats.
 - Every note gets the nearest pitch that its counter allows, and starts and stops on time. Played
   alone, it's heard at its reported pitch, and no lower tone is louder.
 - When the saved program.bin is run again from its bytes, it gives the report's late jobs and
