@@ -138,3 +138,23 @@ test "a subroutine draws each kind of shape, in every gap" {
     }
   }
 }
+
+test "a subroutine takes at most three more gaps, and none for each row, at any width and gap" {
+  (width, height) = (each(1..=128), each(1, 2))
+  corner = Point { x: 0, y: 0 }
+  sketch: Sketch = each(
+    :box(:dark, corner, width, height),
+    :line(:dark, corner, Point { x: width - 1, y: height - 1 }),
+    :sprite(:dark, none, corner, width, height, 0),
+    :sprite(:dark, :light, corner, width, height, 0),
+  )
+  job = job_for(sketch.shape())
+  for gap in 16..=255 {
+    (by_hand, called) = (effort(job, gap), effort(Job { ..job, is_repeated: true }, gap))
+    for end in 1..=by_hand.rows {
+      expect called.gaps(Rows { first: 0, end }) <= by_hand.gaps(Rows { first: 0, end }) + 3
+    }
+
+    expect by_hand.rows == 1 or called.per_row == by_hand.per_row
+  }
+}
