@@ -10,7 +10,7 @@ None.
 3. Every late job is reported with the cycles it lacked, and no job that was on time is called late.
    That includes each round and eraser in report.txt, though the summary names only a line's worst.
 4. Every job is drawn in full, however late, and hurrying one never changes the final picture.
-   However often a job pauses, it paints each of its pixels exactly once.
+   Nor does `--tempo`. However often a job pauses, it paints each of its pixels exactly once.
 5. A note is as near to its pitch as the voice's counter allows, and the error that's reported is
    the one that came out of the speaker. A note that's accepted can be heard at that pitch.
 6. A job that may begin never waits for more than one row, or one line, of a less urgent job.
@@ -18,6 +18,10 @@ None.
    same final picture.
 8. Beyond a fixed cost for its line, each round, each eraser and each of their pauses takes at most
    12 bytes of the cartridge. A list with no repeating job pays nothing for them, in bytes or time.
+9. At any `--tempo`, every job, round and eraser may begin within one frame of its place in the
+   music, however long the show.
+10. With `--tempo`, the tune sounds just as it would if its file gave that tempo.
+11. `--tempo` with the tune's own tempo changes no byte of the summary or the five files.
 
 ## Other rules
 - A note stops an eighth of a step early, so that a repeated note is heard twice.
@@ -46,7 +50,12 @@ None.
   jobs that do still get a Late line each.
 - No word is reserved. Every word after `then` names a bitmap, even `erase`. Each is checked, even
   if there are too few rounds to use it, but only those that are used are stored.
-- A mistake in a line is reported even if the list is also too large.
+- A mistake in a line is reported even if the list is also too large. So is a job that `--tempo`
+  makes due too late. If there are several of those, the first in the list is named, and if the
+  tune would last too long as well, the tune is.
+- Jobs that `--tempo` rounds down to the same `from` keep the order of their `from`s as written, or
+  rule 4 would break. Urgency goes by the new deadlines.
+- The program has to fit in the cartridge at the tempo that's played, but needn't at the tune's own.
 - A count of late jobs has no commas, in the Drawing line and in `the worst of 1400 late` alike.
 - The output folder is made if it's missing. Earlier outputs are replaced, but an input never is.
 - Each saved file is replaced whole, but one by one, so a run that's stopped or that fails to write
