@@ -25,6 +25,22 @@ pub fn Tune.frames(self) -> Int {
   (steps * 60 * isa.frames_per_second).ceil_div(@tempo * steps_per_beat)
 }
 
+fn Tune.ensure_in_time(self, subject: Str) {
+  if @frames() > last_frame {
+    fail Mistake {
+      line: none,
+      message: "{subject} lasts {@frames()} frames, but the computer counts only to {last_frame}",
+    }
+  }
+}
+
+// The tune as it would be if its file gave this tempo.
+pub fn Tune.at_tempo(self, tempo: Tempo) -> Tune {
+  played = Tune { ..self, tempo }
+  played.ensure_in_time("at tempo {tempo}, the tune")
+  played
+}
+
 table semitones_above_a(letter: u8) -> Int? {
   'C'  => -9
   'D'  => -7
@@ -96,12 +112,6 @@ pub fn parse(text: Str) -> Tune {
   }
 
   tune = Tune { tempo: tempo else 120, voices }
-  if tune.frames() > last_frame {
-    fail Mistake {
-      line: none,
-      message: "the tune lasts {tune.frames()} frames, but the computer counts only to {last_frame}",
-    }
-  }
-
+  tune.ensure_in_time("the tune")
   tune
 }

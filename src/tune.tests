@@ -40,3 +40,20 @@ test "a tune has to end by the last frame" {
   expect mistake_in(longest + " .")
     == "0: the tune lasts 65550 frames, but the computer counts only to 65535"
 }
+
+test "at another tempo, a tune is what its file would be with that tempo" (
+  own: Tempo,
+  beats: Tempo,
+) {
+  notes = "voice a 50\nvoice b 12\na C4 - . E4\nb F#2"
+  expect parse("tempo {own}\n{notes}").at_tempo(beats) == parse("tempo {beats}\n{notes}")
+}
+
+test "a tune has to end by the last frame at the tempo that's played" {
+  longest = "voice a 5\na C4" + " -".repeat(4368)
+  expect parse(longest).at_tempo(50).frames() == 65_535
+  expect parse(longest + " .").at_tempo(50) fails Mistake {
+    line: none,
+    message: "at tempo 50, the tune lasts 65550 frames, but the computer counts only to 65535",
+  }
+}
