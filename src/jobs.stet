@@ -20,7 +20,8 @@ pub type Shape =
 pub type Bitmap = List<List<Bool>>
 
 // It may begin once the frame `from` has been shown, and should be finished in the frame
-// `deadline`. `is_repeated` is true for the rounds and erasers of a repeating job.
+// `deadline`. `is_repeated` is true for the rounds and erasers of a repeating job. `rounded_off` is
+// the remainder that `from` lost if it was retimed, which orders the jobs that now share a frame.
 pub data Job {
   name: Text,
   line: Int,
@@ -28,6 +29,7 @@ pub data Job {
   deadline: u16,
   shape: Shape,
   is_repeated: Bool = false,
+  rounded_off: Int = 0,
 } where from < deadline
 
 pub fn Area.width(self) -> Int { @right - @left + 1 }

@@ -75,6 +75,7 @@ fn compile_rows(
 fn task(job: Job, gap: Gap) -> Task {
   Task {
     from: job.from,
+    rounded_off: job.rounded_off,
     deadline: job.deadline,
     area: job.shape.area(),
     effort: drawing.effort(job, gap),

@@ -13,9 +13,11 @@ pub data Retiming { own: Tempo, played: Tempo }
 pub data Overdue { mistake: Mistake }
 
 pub fn Retiming.job(self, written: Job) -> Job {
+  scaled = Int(written.from) * @own
   Job {
     ..written,
-    from: u16(Int(written.from) * @own / @played),
+    from: u16(scaled / @played),
+    rounded_off: scaled % @played,
     deadline: u16((Int(written.deadline) * @own).ceil_div(@played)),
   }
 }

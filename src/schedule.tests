@@ -117,3 +117,8 @@ test "each task is done once, and none is painted before one that it covers" (
     }
   }
 }
+
+test "tasks that were rounded down to one frame keep their order, however urgent the later is" {
+  over = Task { ..task(0, each(1, 9), 0, 5), rounded_off: 1 }
+  expect plan([over, task(0, 9, 5, 9)], 39).order() == [1, 0]
+}
