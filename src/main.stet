@@ -9,10 +9,11 @@ import ./performance
 import ./program { Program }
 import ./repeats { Entry }
 import ./report
+import ./retiming
 import ./sound_loop { Gap }
 import ./source { Mistake }
 import ./speaker
-import ./tune
+import ./tune { Tempo }
 import ./wav
 
 // Builds a program that plays a tune on a one-bit speaker while it draws, and runs it.
@@ -21,10 +22,15 @@ data Options {
   jobs_file: cli.File?,  // what to draw meanwhile
   out: cli.File,         // the folder to write to
   gap: Gap = 39,         // the cycles for drawing after each voice's update
+  tempo: Tempo?,         // play the whole show at this many beats a minute
 }
 
 Options is cli.Cli {
-  tune_file as "TUNE", jobs_file as "JOBS", out as "-o --out FOLDER", gap as "--gap CYCLES"
+  tune_file as "TUNE",
+  jobs_file as "JOBS",
+  out as "-o --out FOLDER",
+  gap as "--gap CYCLES",
+  tempo as "--tempo BEATS"
 }
 
 // Something in the inputs that the user has to change.
@@ -43,9 +49,11 @@ fn read_jobs(file: cli.File) -> List<Entry> {
 fn build(options: Options) -> Program {
   text = io.read_text(options.tune_file.path())
   entries = if options.jobs_file is some(file) { read_jobs(file) } else { List<Entry>() }
-  program.build(tune.parse(text), entries, options.gap) catch e {
+  program.build(tune.parse(text), entries, options.gap, options.tempo) catch e {
     fail match e {
       Mistake(mistake) => refusal(options.tune_file, mistake)
+      retiming.Overdue(overdue) =>
+        refusal(options.jobs_file else panic("a job came from a file"), overdue.mistake)
       program.TooLarge(_) => Refusal {
         message: "the program doesn't fit in a cartridge of {program.rom_limit} bytes",
       }

@@ -613,3 +613,114 @@ test "the report says what the saved cartridge really does with each round and e
     expect_jobs_reported(job_text, ran, seen)
   })
 }
+
+const four_steps = "voice v 50\nv A4 - C5 -\n"
+
+// The jobs are written for a tempo of 150.
+fn run_at(beats: Int, job_text: Str) -> CommandResult {
+  write_file("tune", "tempo 150\n{four_steps}")
+  write_file("jobs", job_text)
+  run_command("tune jobs -o o --tempo {beats}")
+}
+
+fn summary_of(size: Str, cents: Str, drawing: [Str]) -> CommandResult {
+  CommandResult {
+    stdout: """
+      Program  {size}
+      Loop     64 cycles on every path (75,000 Hz), with 1 x 39 for drawing
+      Pitch    2 notes measured, the worst {cents} cents (A4 in v)
+      {drawing.join("\n")}
+
+      """,
+  }
+}
+
+test "a tune that gives no tempo is slowed from 120" with scenarios {
+  with_tool(() => {
+    write_file("tune", four_steps)
+    write_file("jobs", "job flash from 25 by 26 box flip 0 0 128 64\n")
+    expect run_command("tune jobs -o o --tempo 60")
+      == summary_of("254 bytes, run for 53 frames (1.06 s)", "-2.2", ["Drawing  1 job, 0 late"])
+    expect job_rows(1) == ["flash 1 50 52 52 -"]
+  })
+}
+
+test "hurried jobs are reported by their new frames" with scenarios {
+  job_text = """
+    job a from 10 by 11 box dark 0 0 128 64
+    job b from 12 by 14 box light 0 0 128 64
+    job c from 30 by 31 box flip 0 0 128 64
+    """
+  with_tool(() => {
+    expect run_at(180, job_text) == summary_of("458 bytes, run for 28 frames (0.56 s)", "-2.2", [
+      "Drawing  3 jobs, 1 late",
+      "Late     c (line 3) lacked 51,328 cycles: due in frame 26, done in frame 27",
+    ])
+
+    expect job_rows(3) == ["a 1 8 10 10 -", "b 2 10 12 12 -", "c 3 25 26 27 51328"]
+  })
+}
+
+test "hurried rounds may be late, since the computer is no faster" with scenarios {
+  with_tool(() => {
+    expect run_at(200, "job flash from 0 by 2 box flip 0 0 128 64 every 2 times 5\n")
+      == summary_of("339 bytes, run for 15 frames (0.30 s)", "-2.2", [
+        "Drawing  5 jobs, 4 late",
+        "Late     flash#3 (line 1) lacked 88,583 cycles: due in frame 6, done in frame 8, the worst of 4 late",
+      ])
+  })
+}
+
+test "a repeating job doesn't drift at another tempo" with scenarios {
+  with_tool(() => {
+    expect run_at(180, "job tick from 0 by 1 box flip 0 0 1 1 every 5 times 200\n")
+      == summary_of("2,610 bytes, run for 831 frames (16.62 s)", "-2.2", [
+        "Drawing  200 jobs, 0 late",
+      ])
+    expect job_rows(1) == ["tick#199 1 829 830 830 -"]
+  })
+}
+
+test "a slowed job may be due in the last frame" with scenarios {
+  with_tool(() => {
+    expect run_at(100, "job last from 0 by 43690 box dark 0 0 1 1\n")
+      == summary_of("185 bytes, run for 30 frames (0.60 s)", "-2.1", ["Drawing  1 job, 0 late"])
+  })
+}
+
+test "a show that's slowed beyond the last frame is refused, even if it's also too large"
+    with scenarios {
+  with_tool(() => {
+    expect run_at(100, "job tick from 0 by 3691 box flip 0 0 1 1 every 10000 times 6\n")
+      == refused("jobs:1: at tempo 100, tick#4 is due after frame 65535")
+    endless = "job j from 0 by 1 box flip 0 0 1 1 every 1 times 43690 erase\n".repeat(2000)
+    expect run_at(100, endless) == refused("the program doesn't fit in a cartridge of 65536 bytes")
+    expect run_at(100, endless + "job k from 0 by 43691 box flip 0 0 1 1")
+      == refused("jobs:2001: at tempo 100, k is due after frame 65535")
+
+    write_file("tune", "voice v 50\nv A4" + " -".repeat(87))
+    expect run_command("{each("tune", "tune jobs")} -o o --tempo 1") == refused(
+      "tune: at tempo 1, the tune lasts 66000 frames, but the computer counts only to 65535"
+    )
+    expect read_file_bytes("o/program.bin") is none
+  })
+}
+
+test "hurrying doesn't excuse a file that's wrong as it's written" with scenarios {
+  with_tool(() => {
+    expect run_at(1000, "job tick from 0 by 2 box flip 0 0 1 1 every 32767 times 4")
+      == refused("jobs:1: tick#2 is due after frame 65535")
+    write_file("tune", "tempo 1\nvoice v 50\nv A4" + " -".repeat(87))
+    expect run_command("tune -o o --tempo 1000")
+      == refused("tune: the tune lasts 66000 frames, but the computer counts only to 65535")
+    expect read_file_bytes("o/program.bin") is none
+  })
+}
+
+test "a tempo that's missing or out of range exits with 2" with scenarios {
+  with_tool(() => {
+    ran = run_command("tune -o o --tempo{each("", " 0", " 1001", " -1", " 1.5", " fast")}")
+    expect ran.exit_code == 2 and ran.stdout == "" and ran.stderr.contains("--tempo")
+    expect read_file_bytes("o/program.bin") is none
+  })
+}

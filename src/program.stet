@@ -7,12 +7,13 @@ import ./drawing { Rows }
 import ./isa { Op, cycles_per_frame }
 import ./jobs { Job }
 import ./repeats { Entry }
+import ./retiming { Retiming }
 import ./schedule { Schedule, Task }
 import ./score { Cue }
 import ./slots
 import ./sound_loop { Gap }
 import ./timing { Pace }
-import ./tune { Tune }
+import ./tune { Tempo, Tune }
 import ./weaver
 
 pub const rom_limit = 65_536
@@ -111,12 +112,17 @@ fn compile_jobs(edit rom: List<u8>, job_list: [Job], gap: Gap) -> Compiled {
 const call_size = Op.call(0).size() + arguments.size
 
 // Rounds that can't fit are refused before they're made, since there could be billions.
-fn all_jobs(rom: [u8], entries: [Entry]) -> List<Job> {
+fn all_jobs(rom: [u8], entries: [Entry], retiming: Retiming) -> List<Job> {
   ensure_room(rom, call_size * entries.sum(entry => entry.repeat?.job_count() else 0))
-  entries.flat_map(entry => entry.jobs())
+  entries.flat_map(entry => entry.jobs()).map(job => retiming.job(job))
 }
 
-pub fn build(song: Tune, entries: [Entry], gap: Gap) -> Program {
+// The show is played at `tempo`, or else at the tune's own.
+pub fn build(written: Tune, entries: [Entry], gap: Gap, tempo: Tempo? = none) -> Program {
+  song = written.at_tempo(tempo else written.tempo)
+  retiming = Retiming { own: written.tempo, played: song.tempo }
+  retiming.ensure_in_time(entries)
+
   pace = sound_loop.pace(song.voices.size, gap)
   cues = song.voices.map(voice => score.cues(voice, song.tempo, pace.period))
 
@@ -127,7 +133,7 @@ pub fn build(song: Tune, entries: [Entry], gap: Gap) -> Program {
     sound_loop.add_voice(edit rom, edit registers, voice, tones)
   }
 
-  job_list = all_jobs(rom, entries)
+  job_list = all_jobs(rom, entries, retiming)
   Compiled { plan, code, call_table } = compile_jobs(edit rom, job_list, gap)
   if not call_table.is_empty() { registers[arguments.cursor] = append(edit rom, call_table) }
 
