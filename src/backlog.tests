@@ -87,6 +87,9 @@ pub fn lanes_text(seed: u32) -> Text {
 
 pub fn jobs_in(text: Str) -> List<Job> { jobs.parse(text).flat_map(entry => entry.jobs()) }
 
+// Where it comes in the show, before any rounding.
+pub fn place(job: Job) -> (u16, Int) { (job.from, job.rounded_off) }
+
 // The cycle at which each job signaled that it was done, which it has to do exactly once.
 pub fn finishes(seen: Trace, count: Int) -> List<Int> {
   done = seen.signals.filter(signal => signal.effect is :done(_))
@@ -100,7 +103,7 @@ pub fn finishes(seen: Trace, count: Int) -> List<Int> {
 // What each job painted, found without the plan. Jobs that overlap go in order, so a pixel is
 // painted by the first unfinished job whose rectangle holds it.
 pub fn paints(seen: Trace, job_list: [Job]) -> List<List<Signal>> {
-  var unfinished = List.filled_by(job_list.size, at => at).sorted_by(at => job_list[at].from)
+  var unfinished = List.filled_by(job_list.size, at => at).sorted_by(at => place(job_list[at]))
   var painted = List.filled(job_list.size, List<Signal>())
   areas = job_list.map(job => job.shape.area())
   for signal in seen.signals {
@@ -139,7 +142,7 @@ pub fn frames(signals: [Signal], count: Int) -> List<Screen> {
 // What there would be on the screen if no job were hurried.
 pub fn final_picture(job_list: [Job]) -> Screen {
   var shown = Screen {}
-  for job in job_list.sorted_by(each => each.from) {
+  for job in job_list.sorted_by(each => place(each)) {
     for (ink, at) in strokes(job.shape) { paint(edit shown, ink, at) }
   }
 

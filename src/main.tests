@@ -724,3 +724,13 @@ test "a tempo that's missing or out of range exits with 2" with scenarios {
     expect read_file_bytes("o/program.bin") is none
   })
 }
+
+test "jobs that are hurried into one frame are still painted in their written order"
+    with scenarios {
+  with_tool(() => {
+    job_text = "job hole from 11 by 12 box light 0 0 1 1\njob wall from 10 by 12 box dark 0 0 2 1"
+    expect run_at(each(150, 300, 1000), job_text).exit_code == 0
+    expected: List<(Int, Int)> = [(1, 0)]
+    expect dark_pixels().last() == expected
+  })
+}

@@ -1,4 +1,4 @@
-import ./backlog { Voices }
+import ./backlog { Voices, place }
 import ./cpu { Effect }
 import ./ear
 import ./jobs { Job }
@@ -54,8 +54,8 @@ fn short_tune(voices: Voices) -> tune.Tune { tune.parse(backlog.short_tune(voice
 
 data Recording { built: Program, outcome: Outcome, screens: List<Screen>, samples: List<i16> }
 
-fn record(song: tune.Tune, entries: [Entry], gap: Gap) -> Recording {
-  built = program.build(song, entries, gap)
+fn record(song: tune.Tune, entries: [Entry], gap: Gap, tempo: tune.Tempo? = none) -> Recording {
+  built = program.build(song, entries, gap, tempo)
   var screens = List<Screen>(), samples = List<i16>()
   outcome = play(built, (shown, heard) => {
     screens.push(shown)
@@ -245,7 +245,7 @@ fn urgencies(job_list: [Job]) -> List<u16> {
         (a, b) = (under.shape.area(), over.shape.area())
         is_shared = max(a.left, b.left) <= min(a.right, b.right)
           and max(a.top, b.top) <= min(a.bottom, b.bottom)
-        if is_shared and (under.from, i) < (over.from, j) {
+        if is_shared and (place(under), i) < (place(over), j) {
           urgency[i] = min(urgency[i], urgency[j])
         }
       }
@@ -276,7 +276,7 @@ fn expect_run_as_planned(built: Program) {
     now = max(free, waiting.map(at => ready_at[at]).min() else 0)
     expect stint.start == max(free, now - leads[stint.task])
     ready = waiting.filter(at => ready_at[at] <= now)
-    expect ready.min_by(at => (urgency[at], job_list[at].from, at)) == stint.task
+    expect ready.min_by(at => (urgency[at], place(job_list[at]), at)) == stint.task
     if paused is some(at) { expect urgency[stint.task] < urgency[at] }
 
     shape = job_list[stint.task].shape
@@ -443,4 +443,65 @@ test "a round starts and gives way on time, wherever in a slot or a row a frame 
     expect_run_as_planned(program.build(short_tune(1), jobs.parse(job_text), gap))
     expect_waits_one_row_at_most(job_text, 1, gap)
   }
+}
+
+// A slower show would only take longer to run.
+type Beats = Int where 100 <= it <= 1000
+
+fn any_list(seed: u32) -> Text {
+  each(backlog.job_text(seed), backlog.lanes_text(seed), parade.generate(seed).repeating)
+}
+
+fn tune_at(beats: Beats, voices: Voices) -> tune.Tune {
+  tune.parse(backlog.short_tune(voices).replace("tempo 1000", "tempo {beats}"))
+}
+
+test "at another tempo, jobs keep their places in the music, and leave the same picture" (
+  seed: u32,
+  beats: Beats,
+  voices: Voices,
+  gap: Gap,
+) {
+  job_text = any_list(seed)
+  written = backlog.jobs_in(job_text)
+  run = record(tune_at(200, voices), jobs.parse(job_text), gap, beats)
+  expect run.built.job_list.size == written.size
+  for at, job in run.built.job_list {
+    expect (job.name, job.line, job.shape)
+      == (written[at].name, written[at].line, written[at].shape)
+    expect 0 <= Int(written[at].from) * 200 - Int(job.from) * beats < beats
+    expect 0 <= Int(job.deadline) * beats - Int(written[at].deadline) * 200 < beats
+  }
+
+  expect run.screens.last() == backlog.final_picture(written)
+  expect_drawn_whole(run)
+  expect_run_as_planned(run.built)
+}
+
+test "hurrying the generated lists brings jobs into one frame where their order matters" {
+  expect [0, 1, 2, 3, 4].any(seed => {
+    job_text = backlog.job_text(u32(seed))
+    hurried = program.build(tune_at(200, 1), jobs.parse(job_text), 39, 500).job_list
+    as_listed = hurried.map(job => Job { ..job, rounded_off: 0 })
+    backlog.final_picture(as_listed) != backlog.final_picture(backlog.jobs_in(job_text))
+  })
+}
+
+test "at another tempo, the tune sounds as it would if its file gave that one" (
+  seed: u32,
+  beats: Beats,
+  voices: Voices,
+  gap: Gap,
+) {
+  run = record(tune_at(200, voices), jobs.parse(parade.generate(seed).repeating), gap, beats)
+  alone = record(tune_at(beats, voices), [], gap)
+  expect run.samples[..alone.samples.size] == alone.samples
+  expect run.outcome.readings == alone.outcome.readings
+}
+
+test "a tune's own tempo builds the same program" (seed: u32, beats: Beats, gap: Gap) {
+  job_text = any_list(seed)
+  built = program.build(tune_at(beats, 2), jobs.parse(job_text), gap, beats)
+  expect built.job_list == backlog.jobs_in(job_text)
+  expect built == program.build(tune_at(beats, 2), jobs.parse(job_text), gap)
 }
