@@ -119,6 +119,18 @@ fn all_jobs(rom: [u8], entries: [Entry], retiming: Retiming) -> List<Job> {
 
 // The show is played at `tempo`, or else at the tune's own.
 pub fn build(written: Tune, entries: [Entry], gap: Gap, tempo: Tempo? = none) -> Program {
+  claim if succeeds {
+    result.song.tempo == (tempo else written.tempo) and result.song.voices == written.voices
+  }
+
+  // However long the show, nothing drifts from the music that's played.
+  spec as_written = entries.flat_map(entry => entry.jobs())
+  claim if succeeds {
+    result.job_list.size == as_written.size and every at, job in result.job_list {
+      Retiming { own: written.tempo, played: result.song.tempo }.keeps_place(as_written[at], job)
+    }
+  }
+
   song = written.at_tempo(tempo else written.tempo)
   retiming = Retiming { own: written.tempo, played: song.tempo }
   retiming.ensure_in_time(entries)

@@ -12,7 +12,27 @@ pub data Retiming { own: Tempo, played: Tempo }
 // A job in the list would be due after the last frame.
 pub data Overdue { mistake: Mistake }
 
+// `job` may begin less than a frame before its place in the music, and is due less than a frame
+// after its deadline's. A frame times its tempo is a place in the music.
+pub spec fn Retiming.keeps_place(self, written: Job, job: Job) -> Bool {
+  0 <= written.from * @own - job.from * @played < @played
+    and 0 <= job.deadline * @played - written.deadline * @own < @played
+}
+
+spec fn Retiming.is_in_time(self, entry: Entry, round: Int) -> Bool {
+  (entry.job.deadline + round * (entry.repeat?.interval else 0)) * @own <= 65_535 * @played
+}
+
+spec fn Retiming.fits_until(self, entry: Entry, end: Int) -> Bool {
+  every round in 0..end { @is_in_time(entry, round) }
+}
+
+spec fn rounds(entry: Entry) -> Int { entry.repeat?.times else 1 }
+
 pub fn Retiming.job(self, written: Job) -> Job {
+  claim @keeps_place(written, result)
+  claim if @own == @played and written.rounded_off == 0 { result == written }
+
   scaled = Int(written.from) * @own
   Job {
     ..written,
@@ -22,9 +42,23 @@ pub fn Retiming.job(self, written: Job) -> Job {
   }
 }
 
+// Rounding never changes which of two jobs comes first, and so which is painted over the other.
+pub proof fn keeps_order(retiming: Retiming, a: Job, b: Job) {
+  require max(a.deadline, b.deadline) * retiming.own <= 65_535 * retiming.played
+
+  spec (new_a, new_b) = (retiming.job(a), retiming.job(b))
+  claim ((new_a.from, new_a.rounded_off) < (new_b.from, new_b.rounded_off)) == (a.from < b.from)
+}
+
 // The first round that would be due after the last frame. A job that doesn't repeat has only round
 // 0. It isn't found by trying each, since a short list can ask for billions.
 fn Retiming.first_overdue(self, entry: Entry) -> Int? {
+  claim match result {
+    none => @fits_until(entry, rounds(entry))
+    some(round) =>
+      0 <= round < rounds(entry) and @fits_until(entry, round) and not @is_in_time(entry, round)
+  }
+
   frames_to_spare = last_frame * @played / @own - Int(entry.job.deadline)
   if frames_to_spare < 0 { return 0 }
   repeat = try entry.repeat
@@ -33,6 +67,8 @@ fn Retiming.first_overdue(self, entry: Entry) -> Int? {
 }
 
 pub fn Retiming.ensure_in_time(self, entries: [Entry]) {
+  claim succeeds == every entry in entries { @fits_until(entry, rounds(entry)) }
+
   for entry in entries {
     round = @first_overdue(entry) else continue
     name = if entry.repeat is none { entry.job.name } else { repeats.round_name(entry.job, round) }
