@@ -53,8 +53,6 @@ None.
 - A mistake in a line is reported even if the list is also too large. So is a job that `--tempo`
   makes due too late. If there are several of those, the first in the list is named, and if the
   tune would last too long as well, the tune is.
-- Jobs that `--tempo` rounds down to the same `from` keep the order of their `from`s as written, or
-  rule 4 would break. Urgency goes by the new deadlines.
 - The program has to fit in the cartridge at the tempo that's played, but needn't at the tune's own.
 - A count of late jobs has no commas, in the Drawing line and in `the worst of 1400 late` alike.
 - The output folder is made if it's missing. Earlier outputs are replaced, but an input never is.

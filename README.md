@@ -31,6 +31,8 @@ highest notes are out of reach, and below about 15,000 Hz the loop itself whines
 wide shapes sooner, but narrow ones later, since each job and each row takes at least one gap. It
 also makes the jobs' code larger.
 
+`--tempo BEATS` plays the same show faster or slower, as described under "Another tempo".
+
 It exits with 0 even if jobs are late, with 1 for a mistake in the inputs, and with 2 for a wrong
 option or a file that it can't read or write.
 
@@ -100,6 +102,22 @@ A line's rounds share their code, and so do its erasers. Beyond that and its bit
 each eraser and each of their pauses takes 12 bytes, and up to three gaps more than it would if it
 were written by hand.
 
+## Another tempo
+
+`--tempo BEATS`, a whole number from 1 to 1000, plays the tune at BEATS in place of its own tempo,
+and keeps the jobs in step with it. Each job's `from` and `by` are multiplied by the tune's own
+tempo and divided by BEATS. `from` is then rounded down, and `by` up. Going from 150 to 180,
+`from 10 by 11` becomes `from 8 by 10`. That goes for each round and eraser separately, so a
+repeating job doesn't drift.
+
+The computer is no faster or slower, so hurried jobs may be late. Urgency, lateness, the summary and
+the report all go by the new frames. But jobs that come to share a `from` keep the order of their
+`from`s as written, so the final picture is the same at any tempo.
+
+Both files have to be right as they're written. It's also a mistake if the tune would now last
+beyond frame 65,535, or a job would be due after it. The job's line is given, and if it repeats, its
+first such round.
+
 ## The computer
 
 It runs at 4.8 MHz, with 32 registers of 16 bits, 18 instructions (src/isa.stet) and a cartridge of
@@ -151,6 +169,14 @@ outside its area. The search for a round that's off the screen or due too late i
 first, if there is one, and otherwise none. Their names, inks and bitmaps, which way a line slopes,
 and the wording of a refusal are only tested.
 
+With `--tempo`, it's proved that the program is built from the tune's own voices at that tempo, and
+that each job, round and eraser gets a `from` less than a frame before its place in the music, and a
+`by` less than a frame after. Retiming is proved never to change which of two jobs comes first, and
+to leave a job as it was at the tune's own tempo. The search for a job that's now due too late is
+proved to find one exactly when there is one, and its first such round. Passing the option on,
+handing that order to the schedule, refusing a tune that's now too long, and the wording of the
+refusals are only tested.
+
 The rest is only **tested**, mostly against plain models on generated inputs. Those include backlogs
 of 20 to 30 jobs, up to the size of the screen, that overlap, run late and outlast the tune, lists
 of 40 in which jobs pause, some of them several times, and lists in which rounds, erasers and other
@@ -164,6 +190,9 @@ jobs pause and run late together.
   picture. Each of them, and each pause, takes 12 bytes and at most three more gaps.
 - The sound is the same, sample for sample, whatever is drawn and however often it pauses or
   repeats.
+- At another tempo, the final picture is the same, and the sound is that of a file with that tempo,
+  sample for sample. At the tune's own, the examples' summaries and files are the same, byte for
+  byte.
 - Every note gets the nearest pitch that its counter allows, and starts and stops on time. Played
   alone, it's heard at its reported pitch, and no lower tone is louder.
 - When the saved program.bin is run again from its bytes, it gives the report's late jobs and
