@@ -156,26 +156,28 @@ from src/isa.stet. For any bytes that pass the check, it's **proved** that:
   the processor spent drawing in between, and at least one. That a job signals only once, after its
   last pixel, and putting these numbers into the report's lines, are only tested.
 
-It's also proved that every instruction reads back from its bytes, and has no other spelling. And
-the schedule is proved to have each row of each job exactly once, from top to bottom, and to keep
-jobs whose rectangles overlap in order. In it, a job that may begin never waits for more than one
-row, or one line, of less urgent ones. Working out a job's urgency, the gap in which it may begin
-and how long its rows take is only tested. So is that the schedule is given each job's real `from`,
-that a shape stays inside its rectangle, and that the cartridge follows the schedule.
+These are **proved** too:
 
-A repeating job is proved to become the right number of rounds and erasers, in order, each with the
-rectangle and the frames that the rules give it. If it bounces, none of those rectangles is ever
-outside its area. The search for a round that's off the screen or due too late is proved to find the
-first, if there is one, and otherwise none. Their names, inks and bitmaps, which way a line slopes,
-and the wording of a refusal are only tested.
+- Every instruction reads back from its bytes, and has no other spelling.
+- The schedule has each row of each job exactly once, from top to bottom, and keeps jobs whose
+  rectangles overlap in order. In it, a job that may begin never waits for more than one row, or one
+  line, of less urgent ones. That it never begins a job early or leaves the drawing idle while one
+  waits is only tested, and so is that a shape stays inside its rectangle.
+- A repeating job becomes the right number of rounds and erasers, in order, each with the rectangle
+  and the frames that the rules give it. If it bounces, none of those rectangles is ever outside its
+  area. Their names, inks and bitmaps, and which way a line slopes, are only tested.
+- With `--tempo`, each job, round and eraser gets a `from` less than a frame before its place in the
+  music, and a `by` less than a frame after. At the tune's own tempo, it's left as it was. Rounding
+  keeps the order of the `from`s, which decides what's painted over what. Jobs that don't overlap
+  may still be drawn in another order. That the notes are really played at the new tempo, that the
+  shapes stay the same, and that a tune that's now too long is refused, are only tested.
+- The searches for a round that's off the screen, and for a job or a round that's due too late at
+  either tempo, find one exactly when there is one, and give its job's first such round. The wording
+  of the refusals is only tested.
 
-With `--tempo`, it's proved that the program is built from the tune's own voices at that tempo, and
-that each job, round and eraser gets a `from` less than a frame before its place in the music, and a
-`by` less than a frame after. Retiming is proved never to change which of two jobs comes first, and
-to leave a job as it was at the tune's own tempo. The search for a job that's now due too late is
-proved to find one exactly when there is one, and its first such round. Passing the option on,
-handing that order to the schedule, refusing a tune that's now too long, and the wording of the
-refusals are only tested.
+What joins those parts is only tested: passing the options on, giving the schedule each job's real
+frames, order, rectangle and rows, and building a cartridge that follows the schedule. So is working
+out how urgent a job is, the gap in which it may begin, and how long its rows take.
 
 The rest is only **tested**, mostly against plain models on generated inputs. Those include backlogs
 of 20 to 30 jobs, up to the size of the screen, that overlap, run late and outlast the tune, lists
@@ -194,7 +196,8 @@ jobs pause and run late together.
   sample for sample. At the tune's own, the examples' summaries and files are the same, byte for
   byte.
 - Every note gets the nearest pitch that its counter allows, and starts and stops on time. Played
-  alone, it's heard at its reported pitch, and no lower tone is louder.
+  alone, it's heard at its reported pitch, and no lower tone is louder. Two voices on the same note
+  can cancel each other, and the report doesn't show that (see REVIEWS.md).
 - When the saved program.bin is run again from its bytes, it gives the report's late jobs and
   measured pitches, the WAV's samples and every pixel of every frame of the GIF. The listing has
   its code.
