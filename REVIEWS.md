@@ -54,3 +54,65 @@ meet: the pitch of very short notes, a sprite's dots, and files that are replace
 In a scratch copy, I made three slips together, and all 92 claims were still proved: the notes were
 timed by the tune's own tempo under `--tempo`, retiming turned each shape into a box, and the
 schedule was given the wrong rectangles. README.md now says that those parts are only tested.
+
+## 2027-01-09, at 2ee92b1
+
+### Bug: a voice can also cancel a different note, such as the one an octave above it
+This is a wider form of the bug above, which is still open. README.md warns only of "two voices on
+the same note", and a fix for unisons alone would leave this. With no jobs and no options:
+
+    voice lead 12
+    voice bass 12
+    lead E5 - - - C5 - - - - - - -
+    bass A3 - - - C4 - - - - - - -
+
+**The right answer:** C5 sounds over the C4 from 0.5 s to the end. Rule 5 in NOTES.md says that "a
+note that's accepted can be heard at that pitch", and ending on an octave is ordinary music.
+
+**What it did:** sound.wav has almost nothing at C5, and its loudest tone is C6. That's 23 dB less
+at C5 than the lead gives alone, and even the bass alone gives more. There's no warning. It exits
+with 0, and reports the C5 at 522.98 Hz. These are the amplitudes in samples 30,000 to 60,000:
+
+| Input | C4, 261 Hz | C5, 523 Hz | C6, 1,046 Hz |
+|-|-|-|-|
+| As above, with a rest for the C4 | 3 | 2,579 | 2,398 |
+| As above, with a rest for the C5 | 2,574 | 2,396 | 1,748 |
+| As above | 2,574 | **190** | 4,145 |
+| As above, with `--tempo 121` | 2,574 | 1,721 | 3,190 |
+
+It depends on the pulses, and on the notes that came before. I tried 98 pairs of opening notes for
+each row below. The last column counts those that left under a quarter of the lead's amplitude.
+
+| Lead's note and pulse | Bass's | Lead alone | The weakest, and what came before | Under a quarter |
+|-|-|-|-|-|
+| C5, 17 | C4, 25 | 3,567 | 80, after B4 and A3 | 7 |
+| C5, 12 | C4, 12 | 2,579 | 190, after E5 and A3 | 7 |
+| G5, 12 | C4, 50 | 2,580 | 486, after A4 and F3 | 3 |
+| C6, 6 | C4, 12 | 1,312 | 296, after E5 and G3 | 2 |
+| C5, 25 | C4, 25 | 4,954 | 1,519, after C5 and C3 | 0 |
+
+If the owner wants this as part of the beeper's character, then rule 5 and README.md's warning have
+to cover any note that lies on another's overtone.
+
+### What else I tried, and found right
+I looked mostly at the sound, the listing, full cartridges and the files.
+- 3,000 generated shows. I ran the text of each program.txt on an emulator of my own. Its bytes and
+  its column of cycles were right at every instruction that ran, and it gave the report's jobs and
+  every frame of the GIF, as Go's decoder reads it. No WAV clipped.
+- 39 cartridges of 65,535 or 65,536 bytes, checked in the same way. Each was refused with two more.
+- 2,116 lone notes, mostly from C8 up, at mixed pulses, gaps and numbers of voices. No overtone that
+  the loop folds below a note was as loud as the note.
+- A note at the end of the longest tune, at four tempos. It began within two samples of its time.
+- A run of 96,225 frames, with a GIF of 90 MB, which took 9 s. Killing it left each file whole, and
+  the next run cleared its hidden file away.
+- An `--out` that's empty, a file, a link, a broken link or not UTF-8. A folder or a pipe in an
+  output's place, a limit on file size, a full or closed standard output, and an input that's an
+  output by way of /dev/stdin.
+- Voices named `A4`, `|` and `-`, bitmaps named `#` and `job`, a tune with no steps, files that are
+  doubled or joined, and outputs given as inputs.
+
+Three things that I don't count as bugs:
+- `Cb0` is accepted, though README.md says that notes begin at C0. Its error is reported.
+- A file that isn't UTF-8 is refused with 2, even if the odd byte is in a comment.
+- An output that's a link to somewhere outside its folder is refused with 2, but the message speaks
+  of package.stet, which a user can't act on.
