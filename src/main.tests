@@ -734,3 +734,26 @@ test "jobs that are hurried into one frame are still painted in their written or
     expect dark_pixels().last() == expected
   })
 }
+
+test "Cb0 is a mistake, and nothing is saved" with scenarios {
+  with_tool(() => {
+    write_file("a.tune", "voice v 50\nv C4 -\nv Cb0 -\n")
+    expect run_command("a.tune --out show")
+      == refused("a.tune:3: Cb0 is too low, since notes begin at C0")
+    expect read_file_bytes("show/program.bin") is none
+  })
+}
+
+test "C0, Cb1 and Db9 are notes" with scenarios {
+  summary = """
+    Program  184 bytes, run for 113 frames (2.26 s)
+    Loop     64 cycles on every path (75,000 Hz), with 1 x 39 for drawing
+    Pitch    3 notes measured, the worst -35.3 cents (C0 in v)
+    Drawing  0 jobs, 0 late
+
+    """
+  with_tool(() => {
+    write_file("a.tune", "voice v 50\nv C0 - - - - - - - | Cb1 - - - - - - - | Db9 -\n")
+    expect run_command("a.tune --out show") == CommandResult { stdout: summary }
+  })
+}
