@@ -73,3 +73,12 @@ test "a note above half of the loop's rate is refused" {
   expect cues_of("D7", period: 1000).size == 1
   expect cues_of("D#7", period: 1000) fails Mistake { line: 2, .. }
 }
+
+test "a note is accepted just if it's from C0 to C#9, however it's spelled" {
+  (letter, above_c) = each(("C", 0), ("D", 2), ("E", 4), ("F", 5), ("G", 7), ("A", 9), ("B", 11))
+  (accidental, shift) = each(("b", -1), ("", 0), ("#", 1))
+  for octave in 0..=9 {
+    found = cues_of("{letter}{accidental}{octave}", period: 64) catch _ { List<Cue>() }
+    expect found.size == if 0 <= 12 * octave + above_c + shift <= 12 * 9 + 1 { 1 } else { 0 }
+  }
+}
