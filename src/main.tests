@@ -313,7 +313,7 @@ test "a backlog's film and sound are those of the saved cartridge" (
   })
 }
 
-const note_names: List<Text> = ["Cb0", "E1", "A2", "F#3", "C4", "Bb5", "C7"]
+const note_names: List<Text> = ["C0", "E1", "A2", "F#3", "C4", "Bb5", "C7"]
 
 type NoteChoice = Int where 0 <= it < 7
 type Part { pulse: tune.Pulse, notes: [NoteChoice; 2] }

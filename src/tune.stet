@@ -4,6 +4,7 @@ import ./source { Line, Mistake }
 
 pub const max_voices = 4
 pub const steps_per_beat = 4
+const lowest_key = -57  // C0
 
 // In beats a minute.
 pub type Tempo = Int where 1 <= it <= 1000
@@ -68,6 +69,10 @@ fn Voice.add_step(edit self, word: Str, line: Line) {
     if edit @notes.last() is some(held) and held.end == @steps { held.end += 1 }
   } else if word != "." {
     key = read_key(word) else fail line.mistake("'{word}' isn't a note such as C4, F#3 or Bb5")
+    if key < lowest_key {
+      fail line.mistake("{word} is too low, since notes begin at C0")
+    }
+
     @notes.push(Note { name: word, key, start: @steps, end: @steps + 1, line: line.number })
   }
 
