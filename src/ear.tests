@@ -43,3 +43,27 @@ test "it picks the louder of two tones, unless that's too high" {
   expect (loudest_hz(samples, 8000.0) - 7000.0).abs() < hz_per_line
   expect (loudest_hz(samples, 6000.0) - 440.0).abs() < hz_per_line
 }
+
+// The amplitude of the sound at one pitch.
+pub fn strength(samples: [i16], hz: F64) -> F64 {
+  var across = 0.0, up = 0.0
+  for at, sample in samples {
+    angle = tau * hz * F64(at) / 48_000.0
+    across += F64(sample) * angle.cos()
+    up += F64(sample) * angle.sin()
+  }
+
+  2.0 * (across * across + up * up).sqrt() / F64(samples.size)
+}
+
+test "it finds the strength of each tone in a mix" {
+  samples = List.filled_by(4800, at => {
+    turn = tau * F64(at) / 48_000.0
+    i16(
+      (900.0 * (440.0 * turn).sin() + 300.0 * (880.0 * turn).cos()).round()
+        .to_int_clamped(-1200, 1200)
+    )
+  })
+
+  expect [440.0, 660.0, 880.0].map(hz => strength(samples, hz).round()) == [900.0, 0.0, 300.0]
+}

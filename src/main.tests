@@ -2,6 +2,7 @@
 import server/scenarios { CommandResult, read_file, read_file_bytes, run_command, write_file }
 import ./backlog { Voices }
 import ./cpu
+import ./meetings
 import ./parade
 import ./tracer { Trace }
 import ./viewer
@@ -755,5 +756,37 @@ test "C0, Cb1 and Db9 are notes" with scenarios {
   with_tool(() => {
     write_file("a.tune", "voice v 50\nv C0 - - - - - - - | Cb1 - - - - - - - | Db9 -\n")
     expect run_command("a.tune --out show") == CommandResult { stdout: summary }
+  })
+}
+
+fn expect_two_voices(text: Str, run_time: Str, worst: Str) {
+  write_file("tune", text)
+  expect run_command("tune -o o") == CommandResult {
+    stdout: """
+      Program  231 bytes, run for {run_time}
+      Loop     128 cycles on every path (37,500 Hz), with 2 x 39 for drawing
+      Pitch    4 notes measured, the worst {worst}
+      Drawing  0 jobs, 0 late
+
+      """,
+  }
+}
+
+test "a unison costs no bytes, no cycles and no time for drawing" with scenarios {
+  with_tool(() => {
+    expect_two_voices(meetings.ending_in_unison, "75 frames (1.50 s)", "+2.4 cents (G3 in b)")
+    expect_two_voices(meetings.joining_in_unison, "100 frames (2.00 s)", "-4.1 cents (D2 in b)")
+
+    write_file("tune", meetings.three_in_unison)
+    write_file("jobs", "job flash from 50 by 51 box flip 0 0 128 64\n")
+    summary = """
+      Program  412 bytes, run for 75 frames (1.50 s)
+      Loop     192 cycles on every path (25,000 Hz), with 3 x 39 for drawing
+      Pitch    6 notes measured, the worst +1.0 cents (F3 in c)
+      Drawing  1 job, 1 late
+      Late     flash (line 1) lacked 51,328 cycles: due in frame 51, done in frame 52
+
+      """
+    expect run_command("tune jobs -o o") == CommandResult { stdout: summary }
   })
 }
