@@ -56,6 +56,16 @@ pub fn strength(samples: [i16], hz: F64) -> F64 {
   2.0 * (across * across + up * up).sqrt() / F64(samples.size)
 }
 
+// The same, with the sound faded in and out, so that other pitches and clicks count for little.
+pub fn faded_strength(samples: [i16], hz: F64) -> F64 {
+  faded = List.filled_by(samples.size, at => {
+    share = (1.0 - (tau * F64(at) / F64(samples.size)).cos()) / 2.0
+    i16((F64(samples[at]) * share).round().to_int_clamped(-32_768, 32_767))
+  })
+
+  2.0 * strength(faded, hz)
+}
+
 test "it finds the strength of each tone in a mix" {
   samples = List.filled_by(4800, at => {
     turn = tau * F64(at) / 48_000.0
@@ -66,4 +76,5 @@ test "it finds the strength of each tone in a mix" {
   })
 
   expect [440.0, 660.0, 880.0].map(hz => strength(samples, hz).round()) == [900.0, 0.0, 300.0]
+  expect [440.0, 655.0, 880.0].map(hz => faded_strength(samples, hz).round()) == [900.0, 0.0, 300.0]
 }

@@ -1,9 +1,11 @@
 // Listens to notes that meet, and compares each with how it sounds alone.
+import random { Rng }
 import ./ear
 import ./performance
 import ./program
+import ./score
 import ./sound_loop { Gap }
-import ./tune { Tune }
+import ./tune { Note, Tempo, Tune, Voice }
 
 fn sound_of(song: Tune, gap: Gap) -> List<i16> {
   var samples = List<i16>()
@@ -64,4 +66,104 @@ pub const three_in_unison = """
 
 test "three voices on one note are no weaker than one" {
   expect_share(three_in_unison, 523.25, 48_000, 71_250, 1.0, [0, 1, 2])
+}
+
+// `beat` is a number of steps that lasts for a quarter of a second or more, and `rest` is how many
+// steps each voice rests for between its two notes.
+data Stage { voices: Int, tempo: Tempo, gap: Gap, beat: Int, rest: Int }
+
+fn Stage.period(self) -> Int { @voices * (25 + @gap) }
+
+// The pass in which a note begins or ends, given in eighths of a step.
+fn Stage.pass_at(self, eighths: Int) -> Int { eighths * 9_000_000 / (@tempo * @period()) }
+
+fn Stage.sample_at(self, eighths: Int) -> Int { @pass_at(eighths) * @period() / 100 }
+
+// The step at which a beat begins. Beat 0 leaves room for a note and a rest before it.
+fn Stage.step_of(self, beat: Int) -> Int { @rest + (beat + 1) * @beat }
+
+fn Stage.highest_key(self) -> Int {
+  top_hz = min(9000.0, 2_400_000.0 / F64(@period()))
+  (12.0 * (top_hz / 440.0).log2()).floor().to_int() else panic("it's a few dozen")
+}
+
+// A rest of a round number of passes can leave a counter at only a few values, whatever its step.
+// With none, the rests have any length.
+const round_rests: List<Int?> = [none, 8192, 16_384, 32_768]
+
+fn any_stage(edit rng: Rng, voices: Int, round_rest: Int?) -> Stage {
+  loop {
+    tempo = rng.between(30, 1000)
+    gap = rng.between(16, if round_rest is none { 255 } else { 64 })
+    var stage = Stage { voices, tempo, gap, beat: tempo.ceil_div(60), rest: 0 }
+    some(passes) = round_rest else {
+      stage.rest = rng.below(2) * rng.below(8 * stage.beat)
+      return stage
+    }
+
+    stage.rest = passes * tempo * stage.period() / 72_000_000
+    starts = [0, 1, 2].map(beat => stage.step_of(beat))
+    if starts.all(
+      at => stage.pass_at(8 * at) - stage.pass_at(8 * (at - stage.rest) - 1) == passes
+    ) {
+      return stage
+    }
+  }
+}
+
+// A voice that plays any note, rests, and then holds `key` from the beat `first` up to `end`.
+fn Stage.voice(self, edit rng: Rng, key: Int, first: Int, end: Int) -> Voice {
+  start = @step_of(first)
+  Voice {
+    name: "v",
+    pulse: [50, rng.between(1, 12), rng.between(1, 50)][rng.below(3)],
+    notes: [
+      Note { name: "n", key: rng.between(-57, 20), start: 0, end: start - @rest, line: 1 },
+      Note { name: "n", key, start, end: @step_of(end), line: 1 },
+    ],
+    steps: @step_of(end),
+  }
+}
+
+// The voices come in, and leave, in any order.
+fn any_unison(edit rng: Rng, round_rest: Int?) -> (Stage, Tune) {
+  stage = any_stage(edit rng, rng.between(2, 4), round_rest)
+  key = rng.between(-45, stage.highest_key())
+  var voices = List<Voice>()
+  for _ in 0..stage.voices {
+    voices.push(stage.voice(edit rng, key, rng.between(0, 2), rng.between(3, 5)))
+  }
+
+  (stage, Tune { tempo: stage.tempo, voices })
+}
+
+// The pitch that a note's counter gives it.
+fn played_hz(song: Tune, gap: Gap, voice: Int) -> F64 {
+  built = program.build(song, [], gap)
+  score.hz_of(built.cues[voice][1].step, built.pace.period)
+}
+
+fn expect_unison_strong(stage: Stage, song: Tune) {
+  hz = played_hz(song, stage.gap, 0)
+  together = sound_of(song, stage.gap)
+  alone = List.filled_by(stage.voices, voice => sound_of(solo(song, voice), stage.gap))
+  for beat in 0..5 {
+    step = stage.step_of(beat)
+    if song.voices.any(voice => voice.notes[0].end > step) { continue }
+
+    (first, end) = (stage.sample_at(8 * step), stage.sample_at(8 * stage.step_of(beat + 1) - 1))
+    holds = song.voices.map(voice => voice.notes[1].start <= step < voice.notes[1].end)
+    if holds.count(is_held => is_held) < 2 { continue }
+
+    heard = ear.faded_strength(together[first..end], hz)
+    for voice, samples in alone {
+      if holds[voice] { expect heard >= ear.faded_strength(samples[first..end], hz) }
+    }
+  }
+}
+
+test "doubling a note never makes it weaker, as voices come and go" {
+  var rng = random.new(each(0..40))
+  (stage, song) = any_unison(edit rng, each(round_rests))
+  expect_unison_strong(stage, song)
 }
