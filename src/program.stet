@@ -142,7 +142,7 @@ pub fn build(written: Tune, entries: [Entry], gap: Gap, tempo: Tempo? = none) ->
   for voice, voice_cues in cues {
     tones = score.tones(voice_cues)
     ensure_room(rom, tones.size * sound_loop.tone_size)
-    sound_loop.add_voice(edit rom, edit registers, voice, tones)
+    sound_loop.add_voice(edit rom, edit registers, voice, tones, score.first_counter(voice_cues))
   }
 
   job_list = all_jobs(rom, entries, retiming)

@@ -82,3 +82,23 @@ test "a note is accepted just if it's from C0 to C#9, however it's spelled" {
     expect found.size == if 0 <= 12 * octave + above_c + shift <= 12 * 9 + 1 { 1 } else { 0 }
   }
 }
+
+test "a rest of any length moves the counter as near to a distance as it can" (distance: u16) {
+  for passes in 0..65_536 {
+    // It can only move by multiples of the lowest bit in its length.
+    grain = if passes == 0 { 65_536 } else { passes & -passes }
+    miss = i16.wrap(step_toward(distance, u16(passes)) * passes - distance)
+    expect 2 * Int(miss).abs() <= grain
+  }
+}
+
+test "a rest takes the counter to the next note's phase, in the same tones" (phase: u16) {
+  // The rest is too long for one tone.
+  var played = cues_of("A4" + " .".repeat(23) + " A5", period: 166)
+  as_written = tones(played)
+  played[1].phase = phase
+  steered = tones(played)
+  expect steered.map(tone => (tone.width, tone.passes))
+    == as_written.map(tone => (tone.width, tone.passes))
+  expect u16.wrap(steered[..3].sum(tone => Int(tone.step) * tone.passes) + steered[3].step) == phase
+}

@@ -79,6 +79,7 @@ pub fn add_voice(
   edit registers: [u16; isa.register_count],
   voice: Int,
   tones: [Tone],
+  counter: u16,
 ) {
   require not tones.is_empty()
 
@@ -89,6 +90,7 @@ pub fn add_voice(
   }
 
   own = registers_of(voice)
+  registers[own.counter] = counter
   for index, register in [own.step, own.width, own.timer, own.next] {
     registers[register] = rom.load_le16(start + 2 * index)
   }
