@@ -6,6 +6,7 @@ import ./cpu
 import ./drawing { Rows }
 import ./isa { Op, cycles_per_frame }
 import ./jobs { Job }
+import ./phasing
 import ./repeats { Entry }
 import ./retiming { Retiming }
 import ./schedule { Schedule, Task }
@@ -136,7 +137,8 @@ pub fn build(written: Tune, entries: [Entry], gap: Gap, tempo: Tempo? = none) ->
   retiming.ensure_in_time(entries)
 
   pace = sound_loop.pace(song.voices.size, gap)
-  cues = song.voices.map(voice => score.cues(voice, song.tempo, pace.period))
+  var cues = song.voices.map(voice => score.cues(voice, song.tempo, pace.period))
+  phasing.align(edit cues)
 
   var rom = List.filled(cpu.header_size, u8(0)), registers = [u16(0); isa.register_count]
   for voice, voice_cues in cues {

@@ -36,13 +36,12 @@ fn quick_tune(parts: Band) -> Tune {
 test "the speaker follows a plain model of the voices, to the cycle" (parts: Band, gap: Gap) {
   built = build(quick_tune(parts), [], gap)
   passes = 5 * 72_000 / Int(built.pace.period)
-  var expected = List<Signal>(), counters = [0; 4]
+  var expected = List<Signal>()
   for pass in 0..passes {
     for voice, cues in built.cues {
       var is_on = false
       if cues.first_where(cue => cue.start <= pass < cue.end) is some(cue) {
-        counters[voice] = (counters[voice] + cue.step) % 65_536
-        is_on = counters[voice] < cue.width
+        is_on = (cue.phase + (pass - cue.start) * cue.step) % 65_536 < cue.width
       }
 
       expected.push(Signal {
@@ -53,6 +52,12 @@ test "the speaker follows a plain model of the voices, to the cycle" (parts: Ban
   }
 
   expect signals_of(built, passes) == expected
+}
+
+test "a lone voice's counter starts at 0, and moves only in its notes" (part: Part, gap: Gap) {
+  cues = build(quick_tune([part]), [], gap).cues[0]
+  expect score.first_counter(cues) == 0
+  expect score.tones(cues).all(tone => tone.width > 0 or tone.step == 0)
 }
 
 // Each instruction of the sound loop, by its distance from the loop's start.
