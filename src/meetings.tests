@@ -1,5 +1,6 @@
 // Listens to notes that meet, and compares each with how it sounds alone.
 import random { Rng }
+import ./cpu
 import ./ear
 import ./performance
 import ./program
@@ -166,4 +167,40 @@ test "doubling a note never makes it weaker, as voices come and go" {
   var rng = random.new(each(0..40))
   (stage, song) = any_unison(edit rng, each(round_rests))
   expect_unison_strong(stage, song)
+}
+
+// Each voice plays each note's pulses, at its step and width, from its start to its end, and is
+// otherwise off. Returns how many notes lost their first pass.
+fn expect_notes_whole(stage: Stage, song: Tune) -> Int {
+  built = program.build(song, [], stage.gap)
+  var running = built.power_on(), signals = List<cpu.Signal>(), clipped = 0
+  while running.cpu.cycles < built.frames * 96_000 { running.run_pass(edit signals) }
+  for voice, part in song.voices {
+    var levels = List.filled(signals.size / stage.voices, false)
+    for index, cue in score.cues(part, song.tempo, built.pace.period) {
+      given = built.cues[voice][index]
+      for pass in given.onset()..cue.end {
+        levels[pass] = (given.phase + (pass - cue.start) * cue.step) % 65_536 < cue.width
+      }
+
+      clipped += given.onset() - cue.start
+    }
+
+    for pass, is_on in levels {
+      expect signals[pass * stage.voices + voice].effect == :speaker(is_on)
+    }
+  }
+
+  // Each tone takes 8 bytes, and each voice's code 47.
+  tones = song.voices.sum(part => score.tones(score.cues(part, song.tempo, built.pace.period)).size)
+  expect built.rom.size == 68 + 8 * tones + 47 * stage.voices + 5
+  clipped
+}
+
+test "a unison keeps its notes' pitches, pulses, starts and ends, and the program's size" {
+  var rng = random.new(each(0..40))
+  round_rest = each(round_rests)
+  (stage, song) = any_unison(edit rng, round_rest)
+  clipped = expect_notes_whole(stage, song)
+  expect clipped == 0 or (round_rest == 32_768 and stage.voices > 2)
 }

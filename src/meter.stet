@@ -34,7 +34,7 @@ pub fn Meter.hear(edit self, cycle: Int, is_on: Bool) {
   while channel.cues.get(channel.current) is some(cue) and cue.end <= pass { channel.current += 1 }
 
   // A note may start partway through a wave, so an edge in its first pass says nothing.
-  if channel.cues.get(channel.current) is some(cue) and cue.start < pass {
+  if channel.cues.get(channel.current) is some(cue) and cue.onset() < pass {
     edit reading = channel.readings[channel.current]
     if reading.waves == 0 { reading.first = cycle }
     reading.last = cycle

@@ -23,3 +23,9 @@ test "it measures what each voice really played, whatever it was meant to" {
 }
 
 expect cents(880.0, 440.0) == 1200.0 and cents(220.0, 440.0) == -1200.0
+
+test "a pulse that lost its first pass to the rest isn't taken for the start of a wave" {
+  var meter = Meter([[Cue { ..cue(10, 500), lends_pass: true }]], 200)
+  for pass in 11..500 { meter.hear(200 * pass + 6, (pass + 2) % 10 < 5) }
+  expect meter.readings()[0][0].hz() == 2400.0
+}

@@ -14,9 +14,21 @@ const max_passes = 65_535
 // A note stops one of these parts of a step early, so that it's heard apart from the next.
 const parts_per_step = 8
 
-// A note, as it's played from the pass `start` up to the pass `end`. `phase` is its counter in
-// the first of them.
-pub data Cue { note: Note, start: Int, end: Int, step: u16, width: u16, phase: u16 = 0 }
+// A note, as it's played from the pass `start` up to the pass `end`.
+pub data Cue {
+  note: Note,
+  start: Int,
+  end: Int,
+  step: u16,
+  width: u16,
+  phase: u16 = 0,            // Its counter in its first pass
+  lends_pass: Bool = false,  // Whether the rest before it plays that pass, to reach that phase
+}
+
+// This is the note's start, unless lending its first pass has cut into a pulse.
+pub fn Cue.onset(self) -> Int {
+  if @lends_pass and @phase < @width { @start + 1 } else { @start }
+}
 
 pub fn Cue.counter_in(self, pass: Int) -> u16 { @phase +% @step *% u16.wrap(pass - @start) }
 
@@ -107,12 +119,16 @@ pub fn tones(voice_cues: [Cue]) -> List<Tone> {
   for index, cue in voice_cues {
     rest = all.size
     add_tones(edit all, 0, 0, cue.start - now)
+    note = all.size
+    add_tones(edit all, cue.step, cue.width, cue.end - cue.start)
     if voice_cues.get(index - 1) is some(before) {
-      distance = cue.counter_in(cue.start - 1) -% before.counter_in(before.end - 1)
+      lent = u16(if cue.lends_pass { 1 } else { 0 })
+      all[rest].passes += lent
+      all[note].passes -= lent
+      distance = cue.counter_in(cue.start + lent - 1) -% before.counter_in(before.end - 1)
       all[rest].step = step_toward(distance, all[rest].passes)
     }
 
-    add_tones(edit all, cue.step, cue.width, cue.end - cue.start)
     now = cue.end
   }
 
