@@ -790,3 +790,14 @@ test "a unison costs no bytes, no cycles and no time for drawing" with scenarios
     expect run_command("tune jobs -o o") == CommandResult { stdout: summary }
   })
 }
+
+test "a note on another's overtone costs no bytes and no cycles" with scenarios {
+  with_tool(() => {
+    expect_two_voices(meetings.ending_on_an_octave, "75 frames (1.50 s)", "+2.4 cents (G3 in bass)")
+    expect_two_voices(
+      meetings.joining_a_twelfth_below,
+      "100 frames (2.00 s)",
+      "-4.1 cents (D2 in bass)",
+    )
+  })
+}

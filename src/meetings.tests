@@ -69,6 +69,28 @@ test "three voices on one note are no weaker than one" {
   expect_share(three_in_unison, 523.25, 48_000, 71_250, 1.0, [0, 1, 2])
 }
 
+pub const ending_on_an_octave = """
+  voice lead 12
+  voice bass 12
+  lead G4 - - - - - - - | C5 - - -
+  bass G3 - - - - - - - | C4 - - -
+  """
+
+test "a note isn't canceled by the octave below it" {
+  expect_share(ending_on_an_octave, 523.25, 48_000, 52_800, 0.5, [0])
+}
+
+pub const joining_a_twelfth_below = """
+  voice lead 12
+  voice bass 50
+  lead G5 - - - - - - - | G5 - - - - - - -
+  bass D2 - - - - - - - | . . . . C4 - - -
+  """
+
+test "a held note isn't canceled by a bass that comes in a twelfth below it" {
+  expect_share(joining_a_twelfth_below, 783.99, 72_000, 76_800, 0.5, [0])
+}
+
 // `beat` is a number of steps that lasts for a quarter of a second or more, and `rest` is how many
 // steps each voice rests for between its two notes.
 data Stage { voices: Int, tempo: Tempo, gap: Gap, beat: Int, rest: Int }
