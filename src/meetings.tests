@@ -226,3 +226,65 @@ test "a unison keeps its notes' pitches, pulses, starts and ends, and the progra
   clipped = expect_notes_whole(stage, song)
   expect clipped == 0 or (round_rest == 32_768 and stage.voices > 2)
 }
+
+// How far a note lies above one on whose overtone it is. The octave is the second overtone.
+fn semitones_up_to(overtone: Int) -> Int {
+  (12.0 * F64(overtone).log2()).round().to_int() else panic("it's a few dozen")
+}
+
+// The nearest overtones are the strongest, and so are drawn most often.
+fn any_interval(edit rng: Rng) -> Int { semitones_up_to(rng.between(2, rng.between(2, 24))) }
+
+// Either note may come in first, or both together. Any further voice doubles the lower, or rests.
+fn any_overtone(edit rng: Rng, round_rest: Int?) -> (Stage, Tune) {
+  stage = any_stage(edit rng, rng.between(2, 4), round_rest)
+  interval = any_interval(edit rng)
+  low = rng.between(-57, stage.highest_key() - interval)
+  low_beat = rng.below(2)
+  var voices: List<Voice> = [stage.voice(edit rng, low + interval, rng.below(2), 2)]
+  for voice in 1..stage.voices {
+    var part = stage.voice(edit rng, low, low_beat, 2)
+    if voice > 1 and rng.chance(0.5) { part.notes.clear() }
+    voices.push(part)
+  }
+
+  rng.shuffle(edit voices)
+  (stage, Tune { tempo: stage.tempo, voices })
+}
+
+// Listens to the highest note from when the last comes in, for several spans of up to a tenth of a
+// second. Each is a whole number of the lowest note's waves, so its other overtones don't count.
+fn expect_highest_heard(stage: Stage, song: Tune) {
+  keys = song.voices.map(voice => voice.notes.last()?.key)
+  high = keys.find_max_by(key => key else -99) else panic("there are voices")
+  low = keys.find_min_by(key => key else 99) else panic("there are voices")
+  meeting = song.voices.filter_map(voice => voice.notes.last()?.start).max() else panic("one plays")
+  first = stage.sample_at(8 * meeting)
+  (hz, low_hz) = (played_hz(song, stage.gap, high), played_hz(song, stage.gap, low))
+  (together, alone) = (sound_of(song, stage.gap), sound_of(solo(song, high), stage.gap))
+  for seconds in [0.025, 0.05, 0.075, 0.1] {
+    size = ((seconds * low_hz).floor() * 48_000.0 / low_hz).round().to_int_clamped(0, 4800)
+    if size == 0 { continue }
+    expect ear.strength(together[first..first + size], hz)
+      >= ear.strength(alone[first..first + size], hz) / 2.0
+  }
+}
+
+test "a note on another's overtone starts out at least half as strong as it is alone" {
+  var rng = random.new(each(0..150))
+  (stage, song) = any_overtone(edit rng, each(round_rests))
+  expect_highest_heard(stage, song)
+}
+
+test "so does one that comes in on the overtones of several" {
+  var rng = random.new(each(0..150))
+  stage = any_stage(edit rng, rng.between(3, 4), none)
+  key = rng.between(-9, stage.highest_key())
+  var voices: List<Voice> = [stage.voice(edit rng, key, 1, 2)]
+  for _ in 1..stage.voices {
+    voices.push(stage.voice(edit rng, key - semitones_up_to(rng.between(2, 8)), rng.below(2), 2))
+  }
+
+  rng.shuffle(edit voices)
+  expect_highest_heard(stage, Tune { tempo: stage.tempo, voices })
+}
