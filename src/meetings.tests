@@ -252,6 +252,16 @@ fn any_overtone(edit rng: Rng, round_rest: Int?) -> (Stage, Tune) {
   (stage, Tune { tempo: stage.tempo, voices })
 }
 
+// Takes out the cone's springing back. That follows the start of a low note with a thump, which a
+// short span can't tell from a faint note.
+fn without_thump(samples: [i16]) -> List<i16> {
+  var total = 0
+  samples.map(sample => {
+    total += sample
+    i16(sample + (total - sample) / 500)
+  })
+}
+
 // Listens to the highest note from when the last comes in, for several spans of up to a tenth of a
 // second. Each is a whole number of the lowest note's waves, so its other overtones don't count.
 fn expect_highest_heard(stage: Stage, song: Tune) {
@@ -259,9 +269,10 @@ fn expect_highest_heard(stage: Stage, song: Tune) {
   high = keys.find_max_by(key => key else -99) else panic("there are voices")
   low = keys.find_min_by(key => key else 99) else panic("there are voices")
   meeting = song.voices.filter_map(voice => voice.notes.last()?.start).max() else panic("one plays")
-  first = stage.sample_at(8 * meeting)
+  first = stage.sample_at(8 * meeting) + 24  // The cone takes this long to follow an edge.
   (hz, low_hz) = (played_hz(song, stage.gap, high), played_hz(song, stage.gap, low))
-  (together, alone) = (sound_of(song, stage.gap), sound_of(solo(song, high), stage.gap))
+  together = without_thump(sound_of(song, stage.gap))
+  alone = without_thump(sound_of(solo(song, high), stage.gap))
   for seconds in [0.025, 0.05, 0.075, 0.1] {
     size = ((seconds * low_hz).floor() * 48_000.0 / low_hz).round().to_int_clamped(0, 4800)
     if size == 0 { continue }
@@ -287,4 +298,11 @@ test "so does one that comes in on the overtones of several" {
 
   rng.shuffle(edit voices)
   expect_highest_heard(stage, Tune { tempo: stage.tempo, voices })
+}
+
+test "notes on overtones keep their pitches, pulses, starts and ends, and the program's size" {
+  var rng = random.new(each(0..100))
+  round_rest = each(round_rests)
+  (stage, song) = any_overtone(edit rng, round_rest)
+  expect expect_notes_whole(stage, song) == 0
 }

@@ -12,7 +12,7 @@ fn joining(left: [Int]) -> List<Cue> {
     [before, cue(before.end + 32_768, 40_000, 1200, 32_768)]
   })
 
-  align(edit cues)
+  align(edit cues, 256)
   cues.map(own => own[1])
 }
 

@@ -138,7 +138,7 @@ pub fn build(written: Tune, entries: [Entry], gap: Gap, tempo: Tempo? = none) ->
 
   pace = sound_loop.pace(song.voices.size, gap)
   var cues = song.voices.map(voice => score.cues(voice, song.tempo, pace.period))
-  phasing.align(edit cues)
+  phasing.align(edit cues, pace.period)
 
   var rom = List.filled(cpu.header_size, u8(0)), registers = [u16(0); isa.register_count]
   for voice, voice_cues in cues {

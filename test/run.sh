@@ -13,10 +13,10 @@ test "$(wc -c < show/sound.wav)" -eq $((44 + 640 * 960 * 2))
 (cd show && cksum frames.gif program.bin program.txt report.txt sound.wav) > sums
 diff sums - <<EOF
 505697971 33508 frames.gif
-3110628066 14214 program.bin
+353062804 14214 program.bin
 3225634554 173086 program.txt
-3031517 11475 report.txt
-777483455 1228844 sound.wav
+3859974600 11475 report.txt
+3718370388 1228844 sound.wav
 EOF
 
 # The drawing leaves no trace in the sound.
