@@ -306,3 +306,49 @@ test "notes on overtones keep their pitches, pulses, starts and ends, and the pr
   (stage, song) = any_overtone(edit rng, round_rest)
   expect expect_notes_whole(stage, song) == 0
 }
+
+test "a bass that joins two higher notes serves the one that's weakest beside its overtone" {
+  // At 12, the C5 is about as strong as the bass's overtone there, and the G5 is far stronger.
+  text = """
+    voice soft 12
+    voice loud 50
+    voice bass 12
+    soft {each("A4", "B4", "D5", "E5", "F5")} - - - C5 - - - - - - -
+    loud F5 - - - G5 - - - - - - -
+    bass {each("D2", "E2", "F2", "A2", "B2")} - - - . . . . C4 - - -
+    """
+  expect_share(text, 523.25, 48_000, 52_800, 1.0, [0])
+}
+
+test "a note that meets no other begins as it would alone, though the one before was moved" {
+  // The rests have an odd number of passes, so they can reach any phase.
+  song = tune.parse("tempo 123\nvoice a 50\nvoice b 25\na E5 C5 F#5\nb F4 C5 C4")
+  together = program.build(song, [], 39).cues[1]
+  alone = program.build(solo(song, 1), [], 39).cues[1]
+  expect together[1].phase != alone[1].phase
+  expect (together[0], together[2]) == (alone[0], alone[2])
+}
+
+// The bass's seventh overtone is several times as strong as the lead, and beats against it. If they
+// began in step, it would take more than half of the lead over some spans.
+test "a faint note is heard on an overtone that soon drifts from it" {
+  var rng = random.new(0)
+  stage = Stage { voices: 2, tempo: 120, gap: 16, beat: 2, rest: 0 }
+  key = each(-2..=14)
+  lead = Voice { ..stage.voice(edit rng, key, 0, 1), pulse: 1 }
+  bass = Voice { ..stage.voice(edit rng, key - semitones_up_to(7), 0, 1), pulse: 50 }
+  expect_highest_heard(stage, Tune { tempo: stage.tempo, voices: [lead, bass] })
+}
+
+test "in a chord, an overtone that drifts quickly doesn't outweigh one that lasts" {
+  text = """
+    voice lead 5
+    voice alto 5
+    voice bass 50
+    lead{" .".repeat(each(1..=30))} E7
+    alto E6{" -".repeat(30)}
+    bass C5{" -".repeat(30)}
+    """
+  first = 6000 * tune.parse(text).voices[0].notes[0].start
+  expect_share(text, 2637.02, first, first + 4800, 0.5, [0])
+}

@@ -43,8 +43,8 @@ fn overtone_at(low_step: Int, high_step: Int, period: u16) -> Overtone? {
 
 // How far ahead of the overtone the note should begin. Over any span from their meeting, their mean
 // angle moves by half of their drift so far, and by less than half a wave. This puts the middle of
-// that range in step, so that the overtone can only add. Beginning in step would leave some narrow
-// pulses canceled, such as two octaves and a third above a square wave.
+// that range in step, so that the overtone can only add. Beginning in step could take more than
+// half of a narrow pulse on a square wave's seventh overtone.
 fn Overtone.head_start(self) -> Int { (@drift / 4).clamp(-quarter_wave, quarter_wave) }
 
 // The phase that a note should begin at. A miss within `close` isn't worth mending, and one beyond
