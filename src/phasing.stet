@@ -178,9 +178,19 @@ fn widths_with(cue: Cue, cues: [List<Cue>]) -> List<u16> {
   })
 }
 
+spec fn is_same_note(a: Cue, b: Cue) -> Bool {
+  (a.note, a.start, a.end, a.step, a.width) == (b.note, b.start, b.end, b.step, b.width)
+}
+
 // Gives each note its phase. Notes that begin together are taken from the lowest and the loudest,
 // and each fits in with those that were taken before it.
 pub fn align(edit cues: [List<Cue>], period: u16) {
+  claim cues.size == old cues.size
+  claim every voice, own in cues {
+    own.size == (old cues)[voice].size
+      and every index, cue in own { is_same_note(cue, (old cues)[voice][index]) }
+  }
+
   var order = List<(Int, Int)>()
   for voice, own in cues {
     order.append(List.filled_by(own.size, index => (voice, index)))
