@@ -1,7 +1,13 @@
 # Notes
 
 ## Open questions
-None.
+- May a note's first pulse begin one pass of the loop late, to keep rule 12? That's under a quarter
+  of a millisecond. It happens only to a third or fourth voice that joins a unison after a rest of
+  exactly 32,768 passes, when an earlier one also had such a round rest. The other ways out are a
+  larger program or a weaker note.
+- Is rule 12 meant over short spans for a note within 2 Hz of half the loop's rate? Such a note
+  beats against its own image. With four voices and a gap of 216, the first and the last on D#7 dip
+  at times to 0.77 of one alone, over a tenth of a second. It's left so.
 
 ## Rules that must always hold
 1. Every path through the sound loop takes exactly the same number of cycles.
@@ -12,7 +18,8 @@ None.
 4. Every job is drawn in full, however late, and hurrying one never changes the final picture.
    Nor does `--tempo`. However often a job pauses, it paints each of its pixels exactly once.
 5. A note is as near to its pitch as the voice's counter allows, and the error that's reported is
-   the one that came out of the speaker. A note that's accepted can be heard at that pitch.
+   the one that came out of the speaker. A note that's accepted can be heard at that pitch, unless
+   it's on an overtone that has since drifted against it, or in a meeting that couldn't be served.
 6. A job that may begin never waits for more than one row, or one line, of a less urgent job.
 7. A repeating job paints just what its rounds and erasers would if written by hand, and leaves the
    same final picture.
@@ -22,13 +29,21 @@ None.
    music, however long the show.
 10. With `--tempo`, the tune sounds just as it would if its file gave that tempo.
 11. `--tempo` with the tune's own tempo changes no byte of the summary or the five files.
+12. Doubling a note in another voice never makes it weaker, when nothing else sounds.
+13. When just two notes meet, and one is on the other's overtone, the higher starts out at least
+    half as strong as it is alone.
 
 ## Other rules
 - A note stops an eighth of a step early, so that a repeated note is heard twice.
 - A note's nearest pitch is the nearest in Hz, which isn't always the nearest in cents.
 - A note's pulse is widened if its voice's counter could step over it.
-- A note is refused if it's above the speaker's 9,000 Hz or half of the loop's rate, and so is a
-  program that doesn't fit in a cartridge. Nothing is saved after a refusal.
+- A note lies on an overtone if it's within about a quarter tone of it.
+- A note that meets no other begins where in its wave it would alone, as nearly as its rest allows.
+  Where a note begins can move its measured pitch, and decide whether one of under two waves is too
+  short to measure.
+- A note is refused if it's below C0, however it's spelled. So is one that's above the speaker's
+  9,000 Hz or half of the loop's rate, and a program that doesn't fit in a cartridge. Nothing is
+  saved after a refusal.
 - A pitch is measured from the first and last waves that begin in the note, so it can be off by one
   pass of the loop over that span. A note in which fewer than two waves begin is reported as too
   short. Any other keeps its measured pitch, however few waves it has.

@@ -50,6 +50,33 @@ to hold what came before, or `.` to rest. Bar lines are ignored.
 A note of very few waves can read far from a held note's pitch in the report. At tempo 1000, with
 four voices and a gap of 255, a D3 of one step can read -47.5 cents, and a long one -0.2.
 
+## Notes that meet
+
+Two waves at one pitch can cancel each other, so the tool chooses where in its wave each note
+begins. A note's strength is the sound's amplitude at its pitch.
+
+- While two, three or four voices hold the same note, and no other sounds, it's at least as strong
+  as the strongest of them alone.
+- When two notes meet, one lies on an overtone of the other, and no other sounds, the higher starts
+  out at least half as strong as it is alone. That's an octave, a twelfth, two octaves and so on,
+  for the first tenth of a second. Such notes aren't exact multiples, so the higher may swell and
+  fade as they're held.
+
+A note has only one beginning, so in a fuller chord it serves the first of these that it meets:
+
+1. The same note in another voice.
+2. The overtones that it lies on, all together.
+3. One higher note that lies on an overtone of its own: the weakest beside that overtone.
+
+Notes that begin together are taken from the lowest up, and overtones of less than an eighth of a
+note's strength are ignored. A meeting that isn't served may still weaken or silence the higher
+note, with no warning, as when a bass joins two held notes. To serve both, begin them with the bass
+or after it.
+
+Strength is steady only over many waves. Over a few, a faint note's can read well above or below
+those bounds. So can that of a note within 2 Hz of half the loop's rate, such as D#7 with four
+voices and a gap of 216.
+
 ## Jobs
 
     bitmap ball
@@ -127,7 +154,8 @@ must come by frame 65,535.
 
 The voices take turns with the speaker. In its turn, a voice spends 25 cycles on stepping its
 counter, setting the speaker and perhaps loading its next note, and then swaps to the drawing for
-one gap. Each job is compiled to real loops and branches, which are cut into pieces that fill a gap
+one gap. In a rest, the speaker stays off, and the counter moves to where the next note should
+begin. Each job is compiled to real loops and branches, which are cut into pieces that fill a gap
 exactly. The quicker arm of every branch is padded to match the slower. So every row's length is
 known, and the pauses are planned before the program runs.
 
@@ -159,6 +187,8 @@ from src/isa.stet. For any bytes that pass the check, it's **proved** that:
 These are **proved** too:
 
 - Every instruction reads back from its bytes, and has no other spelling.
+- Choosing where each note's wave begins leaves its pitch, pulse, start and end in the score as they
+  were. That the cartridge plays that score is only tested.
 - The schedule has each row of each job exactly once, from top to bottom, and keeps jobs whose
   rectangles overlap in order. In it, a job that may begin never waits for more than one row, or one
   line, of less urgent ones. That it never begins a job early or leaves the drawing idle while one
@@ -196,10 +226,15 @@ jobs pause and run late together.
   sample for sample. At the tune's own, the examples' summaries and files are the same, byte for
   byte.
 - Every note gets the nearest pitch that its counter allows, and starts and stops on time. Played
-  alone, it's heard at its reported pitch, and no lower tone is louder. Two voices on the same note
-  can cancel each other, and the report doesn't show that (see REVIEWS.md).
+  alone, it's heard at its reported pitch, and no lower tone is louder. The one exception
+  is a start that can be a pass late, in a rare unison (see NOTES.md).
+- In the mixed sound, a doubled note is at least as strong as any of its voices alone, as they come
+  and go. A note on an overtone, up to the 24th, starts out at least half as strong, leaving out the
+  thump with which a low note begins. So does one that comes in on the overtones of several. None of
+  that changes the program's size.
 - When the saved program.bin is run again from its bytes, it gives the report's late jobs and
   measured pitches, the WAV's samples and every pixel of every frame of the GIF. The listing has
   its code.
-- Every line of a tune or a list of jobs is read, with its number, however the lines end. Beyond
-  that, reading them and refusing them are only tested on fixed inputs.
+- Every line of a tune or a list of jobs is read, with its number, however the lines end, and every
+  spelling of a note is accepted just if it's in range. Beyond that, reading them and refusing them
+  are only tested on fixed inputs.

@@ -1,5 +1,7 @@
 # Reviews
 
+Both bugs below, and `Cb0`, have since been fixed. README.md has the rules, under "Notes that meet".
+
 ## 2027-01-09, at 650d5f5
 
 ### Bug: two voices on the same note can silence it, or play it an octave up
