@@ -3,8 +3,8 @@
 ## Open questions
 - May a note's first pulse begin one pass of the loop late, to keep rule 12? That's under a quarter
   of a millisecond. It happens only to a third or fourth voice that joins a unison after a rest of
-  exactly 32,768 passes, when an earlier one also had such a round rest. The other ways out are a
-  larger program or a weaker note.
+  exactly 32,768 passes, when the earlier ones couldn't be put quite in step either. The other ways
+  out are a larger program or a weaker note.
 - Is rule 12 meant over short spans for a note within 2 Hz of half the loop's rate? Such a note
   beats against its own image. With four voices and a gap of 216, the first and the last on D#7 dip
   at times to 0.77 of one alone, over a tenth of a second. It's left so.

@@ -225,9 +225,9 @@ jobs pause and run late together.
 - At another tempo, the final picture is the same, and the sound is that of a file with that tempo,
   sample for sample. At the tune's own, the examples' summaries and files are the same, byte for
   byte.
-- Every note gets the nearest pitch that its counter allows, and starts and stops on time. Played
-  alone, it's heard at its reported pitch, and no lower tone is louder. The one exception
-  is a start that can be a pass late, in a rare unison (see NOTES.md).
+- Every note gets the nearest pitch that its counter allows, and starts and stops on time, though in
+  a rare unison it can start one pass late (see NOTES.md). Played alone, it's heard at its reported
+  pitch, and no lower tone is louder.
 - In the mixed sound, a doubled note is at least as strong as any of its voices alone, as they come
   and go. A note on an overtone, up to the 24th, starts out at least half as strong, leaving out the
   thump with which a low note begins. So does one that comes in on the overtones of several. None of
