@@ -34,9 +34,12 @@ also makes the jobs' code larger.
 `--tempo BEATS` plays the same show faster or slower, as described under "Another tempo".
 
 It exits with 0 even if jobs are late, with 1 for a mistake in the inputs, and with 2 for a wrong
-option or a file that it can't read or write.
+option or a file that it can't read or write. Nothing is saved after a mistake. The output folder is
+made if it's missing. Earlier outputs are replaced, but an input never is.
 
 ## A tune
+In a tune and in a list of jobs, a `;` begins a comment. A line may end with LF, CR LF or CR alone,
+in any mix, and each counts as one line in line numbers.
 
     tempo 150        ; beats a minute, from 1 to 1000, or else 120. A beat has four steps.
     voice lead 50    ; a name, and the percent of each wave that the speaker is on, from 1 to 50
@@ -46,6 +49,9 @@ option or a file that it can't read or write.
 
 A line that begins with a voice's name adds steps to it. A step is a note from C0 to C#9, `-`
 to hold what came before, or `.` to rest. Bar lines are ignored.
+
+A note outside that range is refused, however it's spelled, since the speaker plays only up to
+9,000 Hz. So is one above half of the loop's rate, which is the rate in the summary's Loop line.
 
 A note of very few waves can read far from a held note's pitch in the report. At tempo 1000, with
 four voices and a gap of 255, a D3 of one step can read -47.5 cents, and a long one -0.2.
@@ -73,9 +79,16 @@ note's strength are ignored. A meeting that isn't served may still weaken or sil
 note, with no warning, as when a bass joins two held notes. To serve both, begin them with the bass
 or after it.
 
-Strength is steady only over many waves. Over a few, a faint note's can read well above or below
-those bounds. So can that of a note within 2 Hz of half the loop's rate, such as D#7 with four
-voices and a gap of 216.
+There are three more limits:
+
+- Strength is steady only over many waves. Over a few, a faint note's can read well above or below
+  those bounds.
+- So can that of a note within 2 Hz of half the loop's rate, and a doubled one may dip over short
+  spans. With four voices and a gap of 216, the first and the last on D#7 dip at times to 0.77 of
+  one alone, over a tenth of a second.
+- In a rare unison, a note's first pulse may begin one pass of the loop late, which is under a
+  quarter of a millisecond. That happens only to a third or fourth voice that joins after a rest of
+  exactly 32,768 passes, when the earlier ones couldn't be put quite in step either.
 
 ## Jobs
 
@@ -89,7 +102,8 @@ voices and a gap of 216.
     job ghost from 9 by 10  stamp ball 20 30       ; paints the #s dark and the dots light
 
 A job may begin once the frame `from` has been shown, and should be done when the frame `by` is.
-An ink is `dark`, `light` or `flip`. A shape has to lie wholly on the screen.
+An ink is `dark`, `light` or `flip`. A shape has to lie wholly on the screen, and a bitmap has to be
+listed before the jobs that use it. Jobs may share a name, and no word is reserved.
 
 The most urgent job that may begin is drawn next. Jobs whose rectangles overlap are always painted
 in order of `from`, and then as they're listed, so a job counts as being as urgent as any that's to
@@ -116,7 +130,7 @@ followed by these parts, in this order. Those in brackets are optional.
 | `move` | Round i is shifted by i × DX and i × DY. DX is from -127 to 127, and DY from -63 to 63. |
 | `bounce` | The shape's rectangle is reflected to stay in this area, which has to hold round 0. If its left edge can lie from 10 to 15, then 17 becomes 13, and 8 becomes 12. In a direction with no room, it stays put. The shape is never mirrored. |
 | `erase` | Every round but the last has an eraser, with the next round's `from` and `by`. It paints its round's shape again, with flip for flip, light for dark and dark for light. A stamp's eraser is a light box. |
-| `then` | A sprite or a stamp uses its own bitmap and then these, in turn, over and over. All must be the same size. |
+| `then` | A sprite or a stamp uses its own bitmap and then these, in turn, over and over. All must be the same size. Every word after `then` names a bitmap, even `erase`. |
 
 Every round has to be on the screen, and due by frame 65,535. If not, the first that isn't is named.
 
@@ -143,14 +157,15 @@ the report all go by the new frames. But jobs that come to share a `from` keep t
 
 Both files have to be right as they're written. It's also a mistake if the tune would now last
 beyond frame 65,535, or a job would be due after it. The job's line is given, and if it repeats, its
-first such round.
+first such round. The program has to fit in the cartridge at the tempo that's played, but needn't at
+the tune's own.
 
 ## The computer
 
 It runs at 4.8 MHz, with 32 registers of 16 bits, 18 instructions (src/isa.stet) and a cartridge of
 64 KiB, which holds about 4,000 notes, several hundred jobs, or about 5,400 rounds and erasers. Its
 screen is 128 by 64 pixels, and shows 50 frames a second, numbered from 0. A tune and every deadline
-must come by frame 65,535.
+must come by frame 65,535. A program that doesn't fit, with the code for its pauses, is refused.
 
 The voices take turns with the speaker. In its turn, a voice spends 25 cycles on stepping its
 counter, setting the speaker and perhaps loading its next note, and then swaps to the drawing for
@@ -226,7 +241,7 @@ jobs pause and run late together.
   sample for sample. At the tune's own, the examples' summaries and files are the same, byte for
   byte.
 - Every note gets the nearest pitch that its counter allows, and starts and stops on time, though in
-  a rare unison it can start one pass late (see NOTES.md). Played alone, it's heard at its reported
+  a rare unison it can start one pass late (see "Notes that meet"). Played alone, it's heard at its reported
   pitch, and no lower tone is louder.
 - In the mixed sound, a doubled note is at least as strong as any of its voices alone, as they come
   and go. A note on an overtone, up to the 24th, starts out at least half as strong, leaving out the
