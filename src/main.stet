@@ -98,7 +98,7 @@ fn run(options: Options) {
   io.write_stdout(report.summary(built, outcome))
 }
 
-fn main() -> u8 {
+pub fn main() -> u8 {
   options = cli.read<Options>("beeper") catch e { return cli.report(e) }
   run(options) catch e {
     return match e {

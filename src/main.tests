@@ -1,42 +1,21 @@
 // These tests run the real main on a simulated machine.
 import server/scenarios { CommandResult, read_file, read_file_bytes, run_command, write_file }
 import ./backlog { Voices }
+import ./command {
+  dark_pixels, duet, one_note, printed, refused, replay, report_rows, run_show, saved, saved_text,
+  with_tool,
+}
 import ./cpu
 import ./meetings
 import ./parade
-import ./tracer { Trace }
 import ./viewer
-
-const short_tune = "tempo 750\nvoice lead 50\nvoice bass 25\nlead A5 - C6\nbass A3 - -\n"
-
-fn with_tool(scene: fn()) {
-  scenarios.run(main, autostart: false, files: [("tune", short_tune)], scene)
-}
-
-fn saved(path: Str) -> List<u8> { read_file_bytes(path) else panic("{path} wasn't saved") }
-
-fn refused(message: Str) -> CommandResult {
-  CommandResult { exit_code: 1, stderr: "beeper: {message}\n" }
-}
 
 test "a tune becomes a cartridge, a sound and a film" with scenarios {
   with_tool(() => {
     expect run_command("tune --out o").exit_code == 0
-    expect saved("o/program.bin") == program.build(tune.parse(short_tune), [], 39).rom
+    expect saved("o/program.bin") == program.build(tune.parse(duet), [], 39).rom
     expect saved("o/sound.wav").size == 44 + 2 * 3 * 960
     expect saved("o/frames.gif").starts_with("GIF89a")
-  })
-}
-
-// Those of each frame of the saved film.
-fn dark_pixels() -> List<List<(Int, Int)>> {
-  viewer.frames(saved("o/frames.gif")).map(shown => {
-    var found = List<(Int, Int)>()
-    for at, is_dark in shown.pixels {
-      if is_dark { found.push((at % 128, at / 128)) }
-    }
-
-    found
   })
 }
 
@@ -57,10 +36,10 @@ test "the report has each note's measured pitch" with scenarios {
       Loop     128 cycles on every path (37,500 Hz), with 2 x 39 for drawing
       Pitch    3 notes measured, 1 too short to measure, the worst -2.2 cents (A1 in bass)
       Drawing  0 jobs, 0 late
-
       """
-    expect run_command("tune -o o") == CommandResult { stdout: summary }
-    expect read_file("o/report.txt") == summary + """
+    expect run_command("tune -o o") == printed(summary)
+    expect read_file("o/report.txt") == """
+      {summary}
 
       voice  step  note  wanted Hz  measured Hz  cents
       lead      0  A5       880.00       880.08   +0.2
@@ -98,7 +77,7 @@ test "each late job is reported with the cycles it lacked" with scenarios {
       "Late     stuck (line 5) lacked 20,323 cycles: due in frame 5, done in frame 6",
     ]
 
-    expect saved("o/report.txt").utf8_lossy().lines().last_items(6) == [
+    expect saved_text("o/report.txt").lines().last_items(6) == [
       "job    line  from  by  done  cycles lacked",
       "wipe      1     0   1     2          51328",
       "dot       2     1   2     2              -",
@@ -109,19 +88,11 @@ test "each late job is reported with the cycles it lacked" with scenarios {
   })
 }
 
-// Runs the command, and then runs the program.bin that it saved, for as long as its sound lasts.
-fn play_and_replay(tune_text: Str, job_text: Str, gap: Gap) -> (CommandResult, Trace) {
-  write_file("tune", tune_text)
-  write_file("jobs", job_text)
-  ran = run_command("tune jobs -o o --gap {gap}")
-  expect ran.exit_code == 0 and ran.stderr == ""
-  samples = (saved("o/sound.wav").size - 44) / 2
-  (ran, tracer.run(saved("o/program.bin"), samples * 100))
-}
-
 data LateJob { line: Int, lacked: Int, text: Text }
 
-fn expect_jobs_reported(job_text: Str, ran: CommandResult, seen: Trace) {
+// Compares the summary and the report with what the saved cartridge does.
+fn expect_jobs_reported(job_text: Str, ran: CommandResult) {
+  seen = replay(ran)
   job_list = backlog.jobs_in(job_text)
   var late = List<LateJob>(), rows = List<Text>()
   for at, finish in backlog.finishes(seen, job_list.size) {
@@ -155,9 +126,8 @@ fn expect_jobs_reported(job_text: Str, ran: CommandResult, seen: Trace) {
   }
 
   expect ran.stdout.lines()[4..].join("\n") == named.join("\n")
-  report_text = read_file("o/report.txt") else panic("the report wasn't saved")
-  expect report_text.starts_with(ran.stdout)
-  expect report_text.lines().last_items(rows.size).map(row => row.words().list().join(" ")) == rows
+  expect saved_text("o/report.txt").starts_with(ran.stdout)
+  expect report_rows().last_items(rows.size) == rows
 }
 
 test "a backlog's report says what the saved cartridge really does" (
@@ -166,8 +136,8 @@ test "a backlog's report says what the saved cartridge really does" (
   gap: Gap,
 ) with scenarios {
   with_tool(() => {
-    (ran, seen) = play_and_replay(backlog.short_tune(voices), backlog.job_text(seed), gap)
-    expect_jobs_reported(backlog.job_text(seed), ran, seen)
+    ran = run_show(backlog.short_tune(voices), backlog.job_text(seed), "--gap {gap}")
+    expect_jobs_reported(backlog.job_text(seed), ran)
   })
 }
 
@@ -175,14 +145,14 @@ test "a job that's done on the very cycle of its deadline is on time, and one cy
     with scenarios {
   with_tool(() => {
     job_text = "job just from 2 by 3 box dark 0 0 60 36\njob over from 36 by 37 box flip 0 0 60 36"
-    (ran, seen) = play_and_replay(short_tune, job_text, 18)
-    expect backlog.finishes(seen, 2) == [3 * 96_000, 37 * 96_000 + 1]
+    ran = run_show(duet, job_text, "--gap 18")
+    expect backlog.finishes(replay(ran), 2) == [3 * 96_000, 37 * 96_000 + 1]
     expect ran.stdout.lines()[3..] == [
       "Drawing  2 jobs, 1 late",
       "Late     over (line 2) lacked 1 cycle: due in frame 37, done in frame 38",
     ]
 
-    expect_jobs_reported(job_text, ran, seen)
+    expect_jobs_reported(job_text, ran)
   })
 }
 
@@ -192,29 +162,18 @@ test "a job that pauses is reported once, and is done after its last row" (
   gap: Gap,
 ) with scenarios {
   with_tool(() => {
-    (ran, seen) = play_and_replay(backlog.short_tune(voices), backlog.lanes_text(seed), gap)
-    expect_jobs_reported(backlog.lanes_text(seed), ran, seen)
-  })
-}
-
-const one_note = "voice v 50\nv A4\n"
-
-// Each job's name, and the frame that the saved report says it was done in.
-fn frames_done(count: Int) -> List<Text> {
-  report_text = read_file("o/report.txt") else panic("the report wasn't saved")
-  report_text.lines().last_items(count).map(row => {
-    words = row.words().list()
-    "{words[0]} {words[4]}"
+    ran = run_show(backlog.short_tune(voices), backlog.lanes_text(seed), "--gap {gap}")
+    expect_jobs_reported(backlog.lanes_text(seed), ran)
   })
 }
 
 test "a job with time to spare gives way to an urgent one" with scenarios {
   with_tool(() => {
     job_text = "job sky from 0 by 100 box dark 0 0 128 56\njob ball from 1 by 2 box dark 0 58 4 4"
-    (ran, seen) = play_and_replay(one_note, job_text, 16)
+    ran = run_show(one_note, job_text, "--gap 16")
     expect ran.stdout.lines()[3..] == ["Drawing  2 jobs, 0 late"]
-    expect frames_done(2) == ["sky 4", "ball 2"]
-    expect_jobs_reported(job_text, ran, seen)
+    expect report_rows().last_items(2) == ["sky 1 0 100 4 -", "ball 2 1 2 2 -"]
+    expect_jobs_reported(job_text, ran)
 
     shown = viewer.frames(saved("o/frames.gif"))[2].pixels
     expect shown[128 * 56..].count(is_dark => is_dark) == 4 * 4
@@ -229,49 +188,38 @@ test "a job that took another's place pauses in its turn" with scenarios {
       job sea  from 1 by 6   box flip 0 24 128 32
       job ball from 2 by 3   box dark 0 58 4 4
       """
-    (ran, seen) = play_and_replay(one_note, job_text, 16)
+    ran = run_show(one_note, job_text, "--gap 16")
     expect ran.stdout.lines()[3..] == ["Drawing  3 jobs, 0 late"]
-    expect frames_done(3) == ["sky 4", "sea 3", "ball 3"]
-    expect_jobs_reported(job_text, ran, seen)
+    expect report_rows().last_items(3) == ["sky 1 0 100 4 -", "sea 2 1 6 3 -", "ball 3 2 3 3 -"]
+    expect_jobs_reported(job_text, ran)
   })
 }
 
-fn expect_summary(job_text: Str, size: Int, drawing: [Str]) {
-  (ran, _) = play_and_replay(one_note, job_text, 16)
-  expect ran.stdout.lines()[..3] == [
-    "Program  {size} bytes, run for 7 frames (0.14 s)",
-    "Loop     41 cycles on every path (117,073 Hz), with 1 x 16 for drawing",
-    "Pitch    1 note measured, the worst -2.1 cents (A4 in v)",
-  ]
-
-  expect ran.stdout.lines()[3..] == drawing
-}
-
 test "a job doesn't pause for one that's only as urgent" with scenarios {
-  with_tool(
-    () => expect_summary(
-      "job sky from 0 by 2 box dark 0 0 128 56\njob ball from 1 by 2 box dark 0 58 4 4\n",
-      284,
-      [
-        "Drawing  2 jobs, 2 late",
-        "Late     sky (line 1) lacked 41,561 cycles: due in frame 2, done in frame 4",
-        "Late     ball (line 2) lacked 41,961 cycles: due in frame 2, done in frame 4",
-      ],
-    )
-  )
+  job_text = "job sky from 0 by 2 box dark 0 0 128 56\njob ball from 1 by 2 box dark 0 58 4 4\n"
+  with_tool(() => {
+    expect run_show(one_note, job_text, "--gap 16") == printed("""
+      Program  284 bytes, run for 7 frames (0.14 s)
+      Loop     41 cycles on every path (117,073 Hz), with 1 x 16 for drawing
+      Pitch    1 note measured, the worst -2.1 cents (A4 in v)
+      Drawing  2 jobs, 2 late
+      Late     sky (line 1) lacked 41,561 cycles: due in frame 2, done in frame 4
+      Late     ball (line 2) lacked 41,961 cycles: due in frame 2, done in frame 4
+      """)
+  })
 }
 
 test "a job doesn't pause for one that's to be painted over it" with scenarios {
-  with_tool(
-    () => expect_summary(
-      "job sky from 0 by 100 box dark 0 0 128 56\njob ball from 1 by 2 box flip 0 54 4 4\n",
-      284,
-      [
-        "Drawing  2 jobs, 1 late",
-        "Late     ball (line 2) lacked 41,961 cycles: due in frame 2, done in frame 4",
-      ],
-    )
-  )
+  job_text = "job sky from 0 by 100 box dark 0 0 128 56\njob ball from 1 by 2 box flip 0 54 4 4\n"
+  with_tool(() => {
+    expect run_show(one_note, job_text, "--gap 16") == printed("""
+      Program  284 bytes, run for 7 frames (0.14 s)
+      Loop     41 cycles on every path (117,073 Hz), with 1 x 16 for drawing
+      Pitch    1 note measured, the worst -2.1 cents (A4 in v)
+      Drawing  2 jobs, 1 late
+      Late     ball (line 2) lacked 41,961 cycles: due in frame 2, done in frame 4
+      """)
+  })
 }
 
 test "a job that's as urgent as one to be painted over it doesn't pause for their equal"
@@ -281,11 +229,16 @@ test "a job that's as urgent as one to be painted over it doesn't pause for thei
     job ball from 1 by 3 box dark 0 58 4 4
     job moon from 2 by 3 box light 8 8 4 4
     """
-  with_tool(() => expect_summary(job_text, 358, [
-    "Drawing  3 jobs, 2 late",
-    "Late     ball (line 2) lacked 4,502 cycles: due in frame 3, done in frame 4",
-    "Late     moon (line 3) lacked 4,902 cycles: due in frame 3, done in frame 4",
-  ]))
+  with_tool(() => {
+    expect run_show(one_note, job_text, "--gap 16") == printed("""
+      Program  358 bytes, run for 7 frames (0.14 s)
+      Loop     41 cycles on every path (117,073 Hz), with 1 x 16 for drawing
+      Pitch    1 note measured, the worst -2.1 cents (A4 in v)
+      Drawing  3 jobs, 2 late
+      Late     ball (line 2) lacked 4,502 cycles: due in frame 3, done in frame 4
+      Late     moon (line 3) lacked 4,902 cycles: due in frame 3, done in frame 4
+      """)
+  })
 }
 
 test "a backlog's film and sound are those of the saved cartridge" (
@@ -294,7 +247,7 @@ test "a backlog's film and sound are those of the saved cartridge" (
   gap: Gap,
 ) with scenarios {
   with_tool(() => {
-    (_, seen) = play_and_replay(backlog.short_tune(voices), backlog.job_text(seed), gap)
+    seen = replay(run_show(backlog.short_tune(voices), backlog.job_text(seed), "--gap {gap}"))
     film_frames = viewer.frames(saved("o/frames.gif"))
     expect film_frames == backlog.frames(seen.signals, film_frames.size)
     expect film_frames.last() == backlog.final_picture(backlog.jobs_in(backlog.job_text(seed)))
@@ -344,10 +297,9 @@ test "the reported pitches are those that the saved cartridge plays" (
   }
 
   with_tool(() => {
-    (_, seen) = play_and_replay(text, backlog.job_text(seed), gap)
+    seen = replay(run_show(text, backlog.job_text(seed), "--gap {gap}"))
     levels = seen.signals.filter(signal => signal.effect is :speaker(_))
-    report_text = read_file("o/report.txt") else panic("the report wasn't saved")
-    rows = report_text.lines().map(row => row.words().list().join(" "))
+    rows = report_rows()
     period = parts.size * (25 + gap)
     for voice, part in tune.parse(text).voices {
       for step, note in part.notes {
@@ -374,7 +326,7 @@ test "the saved listing has all of the saved cartridge's code" (seed: u32, gap: 
     write_file("jobs", backlog.job_text(seed))
     expect run_command("tune jobs -o o --gap {gap}").exit_code == 0
     rom = saved("o/program.bin")
-    listed = read_file("o/program.txt") else panic("the listing wasn't saved")
+    listed = saved_text("o/program.txt")
 
     // The code begins with the sound loop, and goes on to the end.
     var address = Int(rom.load_le16(0))
@@ -430,7 +382,7 @@ test "an input is never overwritten" with scenarios {
   name = each("program.txt", "report.txt")
   with_tool(() => {
     expected = refused("{name} is an input, so choose another folder for --out")
-    write_file(name, short_tune)
+    write_file(name, duet)
     expect run_command("{name} -o .") == expected
     write_file(name, "; no jobs")
     expect run_command("tune {name} -o .") == expected
@@ -440,16 +392,12 @@ test "an input is never overwritten" with scenarios {
 
 test "a job after a comment that ends in CR alone is drawn" with scenarios {
   with_tool(() => {
-    write_file("tune", one_note)
-    write_file("jobs", "; jobs\rjob a from 0 by 1 box dark 0 0 1 1")
-    summary = """
+    expect run_show(one_note, "; jobs\rjob a from 0 by 1 box dark 0 0 1 1") == printed("""
       Program  169 bytes, run for 7 frames (0.14 s)
       Loop     64 cycles on every path (75,000 Hz), with 1 x 39 for drawing
       Pitch    1 note measured, the worst -2.1 cents (A4 in v)
       Drawing  1 job, 0 late
-
-      """
-    expect run_command("tune jobs -o o") == CommandResult { stdout: summary }
+      """)
   })
 }
 
@@ -467,25 +415,12 @@ test "lines may end in LF, CR LF or CR, in any mix, and each counts as one" with
       Pitch    3 notes measured, the worst -2.2 cents (A4 in v)
       Drawing  2 jobs, 1 late
       Late     flash (line 7) lacked 51,328 cycles: due in frame 2, done in frame 3
-
       """
-    expect run_command("tune jobs -o o") == CommandResult { stdout: summary }
+    expect run_command("tune jobs -o o") == printed(summary)
 
     write_file("bad", "; a tune\rvoice v 50\r\n\rv A4\nv H4\r")
     expect run_command("bad -o o") == refused("bad:5: 'H4' isn't a note such as C4, F#3 or Bb5")
   })
-}
-
-fn run_jobs(job_text: Str, gap: Gap = 39) -> CommandResult {
-  write_file("tune", one_note)
-  write_file("jobs", job_text)
-  run_command("tune jobs -o o --gap {gap}")
-}
-
-// The saved report's last rows, without their padding.
-fn job_rows(count: Int) -> List<Text> {
-  report_text = read_file("o/report.txt") else panic("the report wasn't saved")
-  report_text.lines().last_items(count).map(row => row.words().list().join(" "))
 }
 
 test "jobs that are only named like repeating ones don't repeat" with scenarios {
@@ -506,28 +441,28 @@ test "jobs that are only named like repeating ones don't repeat" with scenarios 
     Drawing  4 jobs, 2 late
     Late     f#0 (line 7) lacked 51,328 cycles: due in frame 2, done in frame 3
     Late     f#1 (line 8) lacked 102,691 cycles: due in frame 3, done in frame 5
-
     """
-  with_tool(() => {
-    expect run_jobs(job_text) == CommandResult { stdout: summary }
-  })
+  with_tool(() => { expect run_show(one_note, job_text) == printed(summary) })
 }
 
 test "a mistake in a repeating job is named, and nothing is saved" with scenarios {
   with_tool(() => {
-    expect run_jobs("job rope from 0 by 1 line dark 20 9 10 14 every 1 times 50 move 3 -2 erase\n")
-      == refused("jobs:1: rope#5 runs off the screen, which is 128 by 64")
-    expect run_jobs("job tick from 0 by 2 box flip 0 0 1 1 every 32767 times 4\n")
+    expect run_show(
+      one_note,
+      "job rope from 0 by 1 line dark 20 9 10 14 every 1 times 50 move 3 -2 erase\n",
+    ) == refused("jobs:1: rope#5 runs off the screen, which is 128 by 64")
+    expect run_show(one_note, "job tick from 0 by 2 box flip 0 0 1 1 every 32767 times 4\n")
       == refused("jobs:1: tick#2 is due after frame 65535")
-    expect run_jobs("""
+    expect run_show(one_note, """
       ; the box sticks out by one pixel
       job ball from 0 by 1 box flip 13 10 8 8 every 1 times 5 move -1 0 bounce 10 10 10 20
       """)
       == refused("jobs:2: the bounce area doesn't hold round 0")
-    expect run_jobs(
+    expect run_show(
+      one_note,
       "bitmap a\n#.\nbitmap b\n.#\nbitmap c\n#.\n.#\n"
         + "job ok from 0 by 1 stamp a 0 0 every 1 times 2 then b\n"
-        + "job w from 0 by 1 stamp a 8 0 every 1 times 2 then b c\n"
+        + "job w from 0 by 1 stamp a 8 0 every 1 times 2 then b c\n",
     ) == refused("jobs:9: the bitmap 'c' must be 2 by 1, like the job's own")
     expect read_file_bytes("o/program.bin") is none
   })
@@ -536,8 +471,9 @@ test "a mistake in a repeating job is named, and nothing is saved" with scenario
 test "a list with far too many rounds is refused, but its mistakes come first" with scenarios {
   endless = "job j from 0 by 1 box flip 0 0 1 1 every 1 times 65535 erase\n".repeat(2000)
   with_tool(() => {
-    expect run_jobs(endless) == refused("the program doesn't fit in a cartridge of 65536 bytes")
-    expect run_jobs(endless + "job k from 0 by 2 box flip 0 0 1 1 every 1 times 65535")
+    expect run_show(one_note, endless)
+      == refused("the program doesn't fit in a cartridge of 65536 bytes")
+    expect run_show(one_note, endless + "job k from 0 by 2 box flip 0 0 1 1 every 1 times 65535")
       == refused("jobs:2001: k#65534 is due after frame 65535")
     expect read_file_bytes("o/program.bin") is none
   })
@@ -545,9 +481,10 @@ test "a list with far too many rounds is refused, but its mistakes come first" w
 
 test "a stamp walks, bounces and is erased" with scenarios {
   with_tool(() => {
-    ran = run_jobs(
+    ran = run_show(
+      one_note,
       "bitmap a\n#.\nbitmap b\n.#\n"
-        + "job w from 0 by 1 stamp a 11 0 every 2 times 4 move 3 0 bounce 10 0 7 1 erase then b"
+        + "job w from 0 by 1 stamp a 11 0 every 2 times 4 move 3 0 bounce 10 0 7 1 erase then b",
     )
     expect ran.stdout.contains("run for 8 frames")
     expect ran.stdout.lines()[3..] == ["Drawing  7 jobs, 0 late"]
@@ -562,16 +499,17 @@ test "a stamp walks, bounces and is erased" with scenarios {
       [(11, 0)],
     ]
     expect dark_pixels() == expected
-    expect job_rows(7)[1] == "w#0:erase 5 2 3 3 -"
+    expect report_rows().last_items(7)[1] == "w#0:erase 5 2 3 3 -"
   })
 }
 
 test "a ball that moves for 2,500 frames fits, and is whole in each" with scenarios {
   gap = each(16, 39, 255)
   with_tool(() => {
-    ran = run_jobs(
+    ran = run_show(
+      one_note,
       "job ball from 0 by 1 box flip 0 0 8 8 every 1 times 2500 move 3 2 bounce 0 0 128 64 erase",
-      gap,
+      "--gap {gap}",
     )
     expect ran.stdout.contains("run for 2,501 frames")
     expect ran.stdout.lines()[3..] == ["Drawing  4,999 jobs, 0 late"]
@@ -589,13 +527,13 @@ test "late rounds get one Late line, and each is in the report" with scenarios {
   with_tool(() => {
     // Each takes 2 gaps and then 44 for each row, and is done 14 cycles into the last.
     lacked = [1, 2, 3].map(rounds => (rounds * (2 + 64 * 44 - 1500) - 1) * 39 + 14)
-    ran = run_jobs("job flash from 0 by 1 box flip 0 0 128 64 every 1 times 3")
+    ran = run_show(one_note, "job flash from 0 by 1 box flip 0 0 128 64 every 1 times 3")
     expect ran.stdout.lines()[3..] == [
       "Drawing  3 jobs, 3 late",
       "Late     flash#2 (line 1) lacked 154,181 cycles: due in frame 3, done in frame 6, the worst of 3 late",
     ]
 
-    expect job_rows(3) == [
+    expect report_rows().last_items(3) == [
       "flash#0 1 0 1 2 {lacked[0]}",
       "flash#1 1 1 2 4 {lacked[1]}",
       "flash#2 1 2 3 6 {lacked[2]}",
@@ -610,39 +548,24 @@ test "the report says what the saved cartridge really does with each round and e
 ) with scenarios {
   job_text = parade.generate(seed).repeating
   with_tool(() => {
-    (ran, seen) = play_and_replay(backlog.short_tune(voices), job_text, gap)
-    expect_jobs_reported(job_text, ran, seen)
+    ran = run_show(backlog.short_tune(voices), job_text, "--gap {gap}")
+    expect_jobs_reported(job_text, ran)
   })
 }
 
 const four_steps = "voice v 50\nv A4 - C5 -\n"
-
-// The jobs are written for a tempo of 150.
-fn run_at(beats: Int, job_text: Str) -> CommandResult {
-  write_file("tune", "tempo 150\n{four_steps}")
-  write_file("jobs", job_text)
-  run_command("tune jobs -o o --tempo {beats}")
-}
-
-fn summary_of(size: Str, cents: Str, drawing: [Str]) -> CommandResult {
-  CommandResult {
-    stdout: """
-      Program  {size}
-      Loop     64 cycles on every path (75,000 Hz), with 1 x 39 for drawing
-      Pitch    2 notes measured, the worst {cents} cents (A4 in v)
-      {drawing.join("\n")}
-
-      """,
-  }
-}
+const at_150 = "tempo 150\n{four_steps}"
 
 test "a tune that gives no tempo is slowed from 120" with scenarios {
   with_tool(() => {
-    write_file("tune", four_steps)
-    write_file("jobs", "job flash from 25 by 26 box flip 0 0 128 64\n")
-    expect run_command("tune jobs -o o --tempo 60")
-      == summary_of("254 bytes, run for 53 frames (1.06 s)", "-2.2", ["Drawing  1 job, 0 late"])
-    expect job_rows(1) == ["flash 1 50 52 52 -"]
+    job_text = "job flash from 25 by 26 box flip 0 0 128 64\n"
+    expect run_show(four_steps, job_text, "--tempo 60") == printed("""
+      Program  254 bytes, run for 53 frames (1.06 s)
+      Loop     64 cycles on every path (75,000 Hz), with 1 x 39 for drawing
+      Pitch    2 notes measured, the worst -2.2 cents (A4 in v)
+      Drawing  1 job, 0 late
+      """)
+    expect report_rows().last_items(1) == ["flash 1 50 52 52 -"]
   })
 }
 
@@ -653,50 +576,68 @@ test "hurried jobs are reported by their new frames" with scenarios {
     job c from 30 by 31 box flip 0 0 128 64
     """
   with_tool(() => {
-    expect run_at(180, job_text) == summary_of("458 bytes, run for 28 frames (0.56 s)", "-2.2", [
-      "Drawing  3 jobs, 1 late",
-      "Late     c (line 3) lacked 51,328 cycles: due in frame 26, done in frame 27",
-    ])
+    expect run_show(at_150, job_text, "--tempo 180") == printed("""
+      Program  458 bytes, run for 28 frames (0.56 s)
+      Loop     64 cycles on every path (75,000 Hz), with 1 x 39 for drawing
+      Pitch    2 notes measured, the worst -2.2 cents (A4 in v)
+      Drawing  3 jobs, 1 late
+      Late     c (line 3) lacked 51,328 cycles: due in frame 26, done in frame 27
+      """)
 
-    expect job_rows(3) == ["a 1 8 10 10 -", "b 2 10 12 12 -", "c 3 25 26 27 51328"]
+    expect report_rows().last_items(3) == ["a 1 8 10 10 -", "b 2 10 12 12 -", "c 3 25 26 27 51328"]
   })
 }
 
 test "hurried rounds may be late, since the computer is no faster" with scenarios {
   with_tool(() => {
-    expect run_at(200, "job flash from 0 by 2 box flip 0 0 128 64 every 2 times 5\n")
-      == summary_of("339 bytes, run for 15 frames (0.30 s)", "-2.2", [
-        "Drawing  5 jobs, 4 late",
-        "Late     flash#3 (line 1) lacked 88,583 cycles: due in frame 6, done in frame 8, the worst of 4 late",
-      ])
+    job_text = "job flash from 0 by 2 box flip 0 0 128 64 every 2 times 5\n"
+    expect run_show(at_150, job_text, "--tempo 200") == printed("""
+      Program  339 bytes, run for 15 frames (0.30 s)
+      Loop     64 cycles on every path (75,000 Hz), with 1 x 39 for drawing
+      Pitch    2 notes measured, the worst -2.2 cents (A4 in v)
+      Drawing  5 jobs, 4 late
+      Late     flash#3 (line 1) lacked 88,583 cycles: due in frame 6, done in frame 8, the worst of 4 late
+      """)
   })
 }
 
 test "a repeating job doesn't drift at another tempo" with scenarios {
   with_tool(() => {
-    expect run_at(180, "job tick from 0 by 1 box flip 0 0 1 1 every 5 times 200\n")
-      == summary_of("2,610 bytes, run for 831 frames (16.62 s)", "-2.2", [
-        "Drawing  200 jobs, 0 late",
-      ])
-    expect job_rows(1) == ["tick#199 1 829 830 830 -"]
+    job_text = "job tick from 0 by 1 box flip 0 0 1 1 every 5 times 200\n"
+    expect run_show(at_150, job_text, "--tempo 180") == printed("""
+      Program  2,610 bytes, run for 831 frames (16.62 s)
+      Loop     64 cycles on every path (75,000 Hz), with 1 x 39 for drawing
+      Pitch    2 notes measured, the worst -2.2 cents (A4 in v)
+      Drawing  200 jobs, 0 late
+      """)
+    expect report_rows().last_items(1) == ["tick#199 1 829 830 830 -"]
   })
 }
 
 test "a slowed job may be due in the last frame" with scenarios {
   with_tool(() => {
-    expect run_at(100, "job last from 0 by 43690 box dark 0 0 1 1\n")
-      == summary_of("185 bytes, run for 30 frames (0.60 s)", "-2.1", ["Drawing  1 job, 0 late"])
+    job_text = "job last from 0 by 43690 box dark 0 0 1 1\n"
+    expect run_show(at_150, job_text, "--tempo 100") == printed("""
+      Program  185 bytes, run for 30 frames (0.60 s)
+      Loop     64 cycles on every path (75,000 Hz), with 1 x 39 for drawing
+      Pitch    2 notes measured, the worst -2.1 cents (A4 in v)
+      Drawing  1 job, 0 late
+      """)
   })
 }
 
 test "a show that's slowed beyond the last frame is refused, even if it's also too large"
     with scenarios {
   with_tool(() => {
-    expect run_at(100, "job tick from 0 by 3691 box flip 0 0 1 1 every 10000 times 6\n")
-      == refused("jobs:1: at tempo 100, tick#4 is due after frame 65535")
+    expect run_show(
+      at_150,
+      "job tick from 0 by 3691 box flip 0 0 1 1 every 10000 times 6\n",
+      "--tempo 100",
+    ) == refused("jobs:1: at tempo 100, tick#4 is due after frame 65535")
     endless = "job j from 0 by 1 box flip 0 0 1 1 every 1 times 43690 erase\n".repeat(2000)
-    expect run_at(100, endless) == refused("the program doesn't fit in a cartridge of 65536 bytes")
-    expect run_at(100, endless + "job k from 0 by 43691 box flip 0 0 1 1")
+    expect run_show(at_150, endless, "--tempo 100")
+      == refused("the program doesn't fit in a cartridge of 65536 bytes")
+    expect run_show(at_150, endless + "job k from 0 by 43691 box flip 0 0 1 1", "--tempo 100")
       == refused("jobs:2001: at tempo 100, k is due after frame 65535")
 
     write_file("tune", "voice v 50\nv A4" + " -".repeat(87))
@@ -709,8 +650,11 @@ test "a show that's slowed beyond the last frame is refused, even if it's also t
 
 test "hurrying doesn't excuse a file that's wrong as it's written" with scenarios {
   with_tool(() => {
-    expect run_at(1000, "job tick from 0 by 2 box flip 0 0 1 1 every 32767 times 4")
-      == refused("jobs:1: tick#2 is due after frame 65535")
+    expect run_show(
+      at_150,
+      "job tick from 0 by 2 box flip 0 0 1 1 every 32767 times 4",
+      "--tempo 1000",
+    ) == refused("jobs:1: tick#2 is due after frame 65535")
     write_file("tune", "tempo 1\nvoice v 50\nv A4" + " -".repeat(87))
     expect run_command("tune -o o --tempo 1000")
       == refused("tune: the tune lasts 66000 frames, but the computer counts only to 65535")
@@ -730,7 +674,7 @@ test "jobs that are hurried into one frame are still painted in their written or
     with scenarios {
   with_tool(() => {
     job_text = "job hole from 11 by 12 box light 0 0 1 1\njob wall from 10 by 12 box dark 0 0 2 1"
-    expect run_at(each(150, 300, 1000), job_text).exit_code == 0
+    expect run_show(at_150, job_text, "--tempo {each(150, 300, 1000)}").exit_code == 0
     expected: List<(Int, Int)> = [(1, 0)]
     expect dark_pixels().last() == expected
   })
@@ -751,53 +695,52 @@ test "C0, Cb1 and Db9 are notes" with scenarios {
     Loop     64 cycles on every path (75,000 Hz), with 1 x 39 for drawing
     Pitch    3 notes measured, the worst -35.3 cents (C0 in v)
     Drawing  0 jobs, 0 late
-
     """
   with_tool(() => {
     write_file("a.tune", "voice v 50\nv C0 - - - - - - - | Cb1 - - - - - - - | Db9 -\n")
-    expect run_command("a.tune --out show") == CommandResult { stdout: summary }
+    expect run_command("a.tune --out show") == printed(summary)
   })
-}
-
-fn expect_two_voices(text: Str, run_time: Str, worst: Str) {
-  write_file("tune", text)
-  expect run_command("tune -o o") == CommandResult {
-    stdout: """
-      Program  231 bytes, run for {run_time}
-      Loop     128 cycles on every path (37,500 Hz), with 2 x 39 for drawing
-      Pitch    4 notes measured, the worst {worst}
-      Drawing  0 jobs, 0 late
-
-      """,
-  }
 }
 
 test "a unison costs no bytes, no cycles and no time for drawing" with scenarios {
   with_tool(() => {
-    expect_two_voices(meetings.ending_in_unison, "75 frames (1.50 s)", "+2.4 cents (G3 in b)")
-    expect_two_voices(meetings.joining_in_unison, "100 frames (2.00 s)", "-4.1 cents (D2 in b)")
+    expect run_show(meetings.ending_in_unison) == printed("""
+      Program  231 bytes, run for 75 frames (1.50 s)
+      Loop     128 cycles on every path (37,500 Hz), with 2 x 39 for drawing
+      Pitch    4 notes measured, the worst +2.4 cents (G3 in b)
+      Drawing  0 jobs, 0 late
+      """)
+    expect run_show(meetings.joining_in_unison) == printed("""
+      Program  231 bytes, run for 100 frames (2.00 s)
+      Loop     128 cycles on every path (37,500 Hz), with 2 x 39 for drawing
+      Pitch    4 notes measured, the worst -4.1 cents (D2 in b)
+      Drawing  0 jobs, 0 late
+      """)
 
-    write_file("tune", meetings.three_in_unison)
-    write_file("jobs", "job flash from 50 by 51 box flip 0 0 128 64\n")
-    summary = """
+    job_text = "job flash from 50 by 51 box flip 0 0 128 64\n"
+    expect run_show(meetings.three_in_unison, job_text) == printed("""
       Program  412 bytes, run for 75 frames (1.50 s)
       Loop     192 cycles on every path (25,000 Hz), with 3 x 39 for drawing
       Pitch    6 notes measured, the worst +1.0 cents (F3 in c)
       Drawing  1 job, 1 late
       Late     flash (line 1) lacked 51,328 cycles: due in frame 51, done in frame 52
-
-      """
-    expect run_command("tune jobs -o o") == CommandResult { stdout: summary }
+      """)
   })
 }
 
 test "a note on another's overtone costs no bytes and no cycles" with scenarios {
   with_tool(() => {
-    expect_two_voices(meetings.ending_on_an_octave, "75 frames (1.50 s)", "+2.4 cents (G3 in bass)")
-    expect_two_voices(
-      meetings.joining_a_twelfth_below,
-      "100 frames (2.00 s)",
-      "-4.1 cents (D2 in bass)",
-    )
+    expect run_show(meetings.ending_on_an_octave) == printed("""
+      Program  231 bytes, run for 75 frames (1.50 s)
+      Loop     128 cycles on every path (37,500 Hz), with 2 x 39 for drawing
+      Pitch    4 notes measured, the worst +2.4 cents (G3 in bass)
+      Drawing  0 jobs, 0 late
+      """)
+    expect run_show(meetings.joining_a_twelfth_below) == printed("""
+      Program  231 bytes, run for 100 frames (2.00 s)
+      Loop     128 cycles on every path (37,500 Hz), with 2 x 39 for drawing
+      Pitch    4 notes measured, the worst -4.1 cents (D2 in bass)
+      Drawing  0 jobs, 0 late
+      """)
   })
 }
