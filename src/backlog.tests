@@ -7,17 +7,22 @@ import ./jobs { Job }
 import ./screen { Screen }
 import ./sketches { strokes }
 import ./tracer { Trace }
+import ./tune { Tempo, Tune }
 
 pub type Voices = Int where 1 <= it <= 4
 
-// It lasts for 4 frames, which is much less than the drawing.
-pub fn short_tune(voices: Voices) -> Text {
-  var text = "tempo 1000\n"
+// At its usual tempo it lasts for 4 frames, which is much less than the drawing.
+pub fn short_tune_text(voices: Voices, tempo: Tempo = 1000) -> Text {
+  var text = "tempo {tempo}\n"
   for voice in 0..voices {
     text.add("voice v{voice} 30\nv{voice} A{voice + 3} - . E{voice + 3} G5\n")
   }
 
   text
+}
+
+pub fn short_tune(voices: Voices, tempo: Tempo = 1000) -> Tune {
+  tune.parse(short_tune_text(voices, tempo))
 }
 
 // A start and a length. A third of them fill the side, and a third are short.

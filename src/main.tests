@@ -136,7 +136,7 @@ test "a backlog's report says what the saved cartridge really does" (
   gap: Gap,
 ) with scenarios {
   with_tool(() => {
-    ran = run_show(backlog.short_tune(voices), backlog.job_text(seed), "--gap {gap}")
+    ran = run_show(backlog.short_tune_text(voices), backlog.job_text(seed), "--gap {gap}")
     expect_jobs_reported(backlog.job_text(seed), ran)
   })
 }
@@ -162,7 +162,7 @@ test "a job that pauses is reported once, and is done after its last row" (
   gap: Gap,
 ) with scenarios {
   with_tool(() => {
-    ran = run_show(backlog.short_tune(voices), backlog.lanes_text(seed), "--gap {gap}")
+    ran = run_show(backlog.short_tune_text(voices), backlog.lanes_text(seed), "--gap {gap}")
     expect_jobs_reported(backlog.lanes_text(seed), ran)
   })
 }
@@ -247,7 +247,7 @@ test "a backlog's film and sound are those of the saved cartridge" (
   gap: Gap,
 ) with scenarios {
   with_tool(() => {
-    seen = replay(run_show(backlog.short_tune(voices), backlog.job_text(seed), "--gap {gap}"))
+    seen = replay(run_show(backlog.short_tune_text(voices), backlog.job_text(seed), "--gap {gap}"))
     film_frames = viewer.frames(saved("o/frames.gif"))
     expect film_frames == backlog.frames(seen.signals, film_frames.size)
     expect film_frames.last() == backlog.final_picture(backlog.jobs_in(backlog.job_text(seed)))
@@ -548,7 +548,7 @@ test "the report says what the saved cartridge really does with each round and e
 ) with scenarios {
   job_text = parade.generate(seed).repeating
   with_tool(() => {
-    ran = run_show(backlog.short_tune(voices), job_text, "--gap {gap}")
+    ran = run_show(backlog.short_tune_text(voices), job_text, "--gap {gap}")
     expect_jobs_reported(job_text, ran)
   })
 }

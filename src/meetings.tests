@@ -1,18 +1,11 @@
 // Listens to notes that meet, and compares each with how it sounds alone.
 import random { Rng }
-import ./cpu
 import ./ear
-import ./performance
 import ./program
+import ./recording { record, signals_of }
 import ./score
 import ./sound_loop { Gap }
 import ./tune { Note, Tempo, Tune, Voice }
-
-fn sound_of(song: Tune, gap: Gap) -> List<i16> {
-  var samples = List<i16>()
-  _ = performance.play(program.build(song, [], gap), (_, heard) => samples.extend(heard))
-  samples
-}
 
 // The same tune, with the other voices resting.
 fn solo(song: Tune, kept: Int) -> Tune {
@@ -28,9 +21,10 @@ fn solo(song: Tune, kept: Int) -> Tune {
 // `end`.
 fn expect_share(text: Str, hz: F64, first: Int, end: Int, share: F64, voices: [Int]) {
   song = tune.parse(text)
-  together = ear.strength(sound_of(song, 39)[first..end], hz)
+  together = ear.strength(record(program.build(song, [], 39)).samples[first..end], hz)
   for voice in voices {
-    expect together >= share * ear.strength(sound_of(solo(song, voice), 39)[first..end], hz)
+    alone = record(program.build(solo(song, voice), [], 39))
+    expect together >= share * ear.strength(alone.samples[first..end], hz)
   }
 }
 
@@ -168,8 +162,11 @@ fn played_hz(song: Tune, gap: Gap, voice: Int) -> F64 {
 
 fn expect_unison_strong(stage: Stage, song: Tune) {
   hz = played_hz(song, stage.gap, 0)
-  together = sound_of(song, stage.gap)
-  alone = List.filled_by(stage.voices, voice => sound_of(solo(song, voice), stage.gap))
+  together = record(program.build(song, [], stage.gap)).samples
+  alone = List.filled_by(
+    stage.voices,
+    voice => record(program.build(solo(song, voice), [], stage.gap)).samples,
+  )
   for beat in 0..5 {
     step = stage.step_of(beat)
     if song.voices.any(voice => voice.notes[0].end > step) { continue }
@@ -195,8 +192,8 @@ test "doubling a note never makes it weaker, as voices come and go" {
 // otherwise off. Returns how many notes lost their first pass.
 fn expect_notes_whole(stage: Stage, song: Tune) -> Int {
   built = program.build(song, [], stage.gap)
-  var running = built.power_on(), signals = List<cpu.Signal>(), clipped = 0
-  while running.cpu.cycles < built.frames * 96_000 { running.run_pass(edit signals) }
+  signals = signals_of(built, (built.frames * 96_000).ceil_div(stage.period()))
+  var clipped = 0
   for voice, part in song.voices {
     var levels = List.filled(signals.size / stage.voices, false)
     for index, cue in score.cues(part, song.tempo, built.pace.period) {
@@ -271,8 +268,8 @@ fn expect_highest_heard(stage: Stage, song: Tune) {
   meeting = song.voices.filter_map(voice => voice.notes.last()?.start).max() else panic("one plays")
   first = stage.sample_at(8 * meeting) + 24  // The cone takes this long to follow an edge.
   (hz, low_hz) = (played_hz(song, stage.gap, high), played_hz(song, stage.gap, low))
-  together = without_thump(sound_of(song, stage.gap))
-  alone = without_thump(sound_of(solo(song, high), stage.gap))
+  together = without_thump(record(program.build(song, [], stage.gap)).samples)
+  alone = without_thump(record(program.build(solo(song, high), [], stage.gap)).samples)
   for seconds in [0.025, 0.05, 0.075, 0.1] {
     size = ((seconds * low_hz).floor() * 48_000.0 / low_hz).round().to_int_clamped(0, 4800)
     if size == 0 { continue }

@@ -1,8 +1,9 @@
-import ./backlog { Voices, place }
+import ./backlog { Voices, place, short_tune }
 import ./cpu { Effect }
 import ./ear
 import ./jobs { Job }
 import ./parade
+import ./recording { Recording, build_jobs, record }
 import ./repeats { Entry, Repeat }
 import ./score
 import ./sketches { Sketch, row_of, strokes }
@@ -22,7 +23,7 @@ test "a note is measured at the pitch that its counter gives" (
   }
 
   built = program.build(tune.parse(text), [], gap)
-  outcome = play(built, (_, _) => {})
+  outcome = record(built).outcome
   for voice, cues in built.cues {
     for index, cue in cues {
       // The first and last waves can each begin up to a pass late, and those at the ends are lost.
@@ -50,21 +51,6 @@ fn jobs_for(wishes: [Wish]) -> List<Entry> {
   })
 }
 
-fn short_tune(voices: Voices) -> tune.Tune { tune.parse(backlog.short_tune(voices)) }
-
-data Recording { built: Program, outcome: Outcome, screens: List<Screen>, samples: List<i16> }
-
-fn record(song: tune.Tune, entries: [Entry], gap: Gap, tempo: tune.Tempo? = none) -> Recording {
-  built = program.build(song, entries, gap, tempo)
-  var screens = List<Screen>(), samples = List<i16>()
-  outcome = play(built, (shown, heard) => {
-    screens.push(shown)
-    samples.extend(heard)
-  })
-
-  Recording { built, outcome, screens, samples }
-}
-
 type Key = Int where -58 <= it <= 63  // From Cb0 to B#9
 
 // A note brings overtones with it, and a slow loop whines, but those are all above it. A louder
@@ -72,7 +58,10 @@ type Key = Int where -58 <= it <= 63  // From Cb0 to B#9
 fn expect_heard_or_refused(key: Key, voices: Voices, pulse: tune.Pulse, gap: Gap) {
   var band = List.filled(voices, tune.Voice { name: "v", pulse, steps: 1 })
   band[0].notes.push(tune.Note { name: "n", key, start: 0, end: 1, line: 1 })
-  run = record(tune.Tune { tempo: 30, voices: band }, [], gap) catch Mistake(_) { return }
+  run = record(program.build(tune.Tune { tempo: 30, voices: band }, [], gap)) catch Mistake(_) {
+    return
+  }
+
   reported = run.outcome.readings[0][0].hz() else panic("the note is long enough")
 
   // The cone has settled after 3 frames. The margin is a quarter tone, and the ear's own.
@@ -98,8 +87,8 @@ test "the sound is the same, sample for sample, whatever is drawn" (
   wishes: Wishes,
   gap: Gap,
 ) {
-  alone = record(short_tune(voices), [], gap)
-  woven = record(short_tune(voices), jobs_for(wishes), gap)
+  alone = record(program.build(short_tune(voices), [], gap))
+  woven = record(program.build(short_tune(voices), jobs_for(wishes), gap))
   expect woven.samples[..alone.samples.size] == alone.samples
   expect woven.outcome.readings == alone.outcome.readings
 }
@@ -110,14 +99,14 @@ test "the last frame has every job, as if they'd been painted in order" (
   gap: Gap,
 ) {
   entries = jobs_for(wishes)
-  screens = record(short_tune(voices), entries, gap).screens
+  screens = record(program.build(short_tune(voices), entries, gap)).screens
   expect screens[screens.size - 1] == backlog.final_picture(entries.map(entry => entry.job))
 }
 
 test "a job isn't seen before its first frame, and is whole in the frame after its finish" (
   gap: Gap,
 ) {
-  run = record(short_tune(2), jobs.parse("job j from 2 by 3 box dark 0 0 128 40"), gap)
+  run = record(build_jobs("job j from 2 by 3 box dark 0 0 128 40", 2, gap))
   for frame, shown in run.screens {
     dark = shown.pixels.count(is_dark => is_dark)
     expect (dark == 0) == (frame <= 2)
@@ -128,12 +117,8 @@ test "a job isn't seen before its first frame, and is whole in the frame after i
   }
 }
 
-fn record_backlog(seed: u32, voices: Voices, gap: Gap) -> Recording {
-  record(short_tune(voices), jobs.parse(backlog.job_text(seed)), gap)
-}
-
 test "the generated backlogs have late jobs that overlap, and long outlast the tune" {
-  run = record_backlog(u32(each(0..5)), 2, 39)
+  run = record(build_jobs(backlog.job_text(u32(each(0..5))), 2, 39))
   var late = List<jobs.Area>()
   for at, job in run.built.job_list {
     if run.outcome.finishes[at] > Int(job.deadline) * cycles_per_frame {
@@ -143,10 +128,6 @@ test "the generated backlogs have late jobs that overlap, and long outlast the t
 
   expect late.count(area => late.count(other => area.overlaps(other)) > 1) >= 4
   expect run.screens.size >= 4 * run.built.song.frames()
-}
-
-fn record_lanes(seed: u32, voices: Voices, gap: Gap) -> Recording {
-  record(short_tune(voices), jobs.parse(backlog.lanes_text(seed)), gap)
 }
 
 test "in the generated lanes, jobs of each kind pause, some often, and some while another is paused" {
@@ -198,7 +179,7 @@ test "in a backlog, each job is drawn whole, and each frame has what was painted
   voices: Voices,
   gap: Gap,
 ) {
-  expect_drawn_whole(record_backlog(seed, voices, gap))
+  expect_drawn_whole(record(build_jobs(backlog.job_text(seed), voices, gap)))
 }
 
 test "however often a job pauses, it paints each pixel once, and the picture is the same" (
@@ -206,19 +187,14 @@ test "however often a job pauses, it paints each pixel once, and the picture is 
   voices: Voices,
   gap: Gap,
 ) {
-  expect_drawn_whole(record_lanes(seed, voices, gap))
+  expect_drawn_whole(record(build_jobs(backlog.lanes_text(seed), voices, gap)))
 }
 
 fn expect_sound_untouched(woven: Recording) {
   // With no jobs, it's run for just as long.
-  var samples = List<i16>()
-  alone = Program {
-    ..program.build(woven.built.song, [], woven.built.gap),
-    frames: woven.built.frames,
-  }
-
-  outcome = play(alone, (_, heard) => samples.extend(heard))
-  expect woven.samples == samples and woven.outcome.readings == outcome.readings
+  no_jobs = program.build(woven.built.song, [], woven.built.gap)
+  alone = record(Program { ..no_jobs, frames: woven.built.frames })
+  expect woven.samples == alone.samples and woven.outcome.readings == alone.outcome.readings
 
   // The cone takes a few frames to come to rest.
   expect woven.samples[min(10 * 960, woven.samples.size)..].all(sample => sample == 0)
@@ -229,11 +205,11 @@ test "a backlog leaves the sound as it was, and then adds only silence" (
   voices: Voices,
   gap: Gap,
 ) {
-  expect_sound_untouched(record_backlog(seed, voices, gap))
+  expect_sound_untouched(record(build_jobs(backlog.job_text(seed), voices, gap)))
 }
 
 test "pausing never changes the sound" (seed: u32, voices: Voices, gap: Gap) {
-  expect_sound_untouched(record_lanes(seed, voices, gap))
+  expect_sound_untouched(record(build_jobs(backlog.lanes_text(seed), voices, gap)))
 }
 
 // A job is as urgent as any that has to be painted over it, or over one of those.
@@ -305,7 +281,7 @@ test "in a backlog, each job runs just when it was planned to, the most urgent f
   voices: Voices,
   gap: Gap,
 ) {
-  expect_run_as_planned(program.build(short_tune(voices), jobs.parse(backlog.job_text(seed)), gap))
+  expect_run_as_planned(build_jobs(backlog.job_text(seed), voices, gap))
 }
 
 test "jobs pause and go on just when they were planned to, and only for a more urgent one" (
@@ -313,9 +289,7 @@ test "jobs pause and go on just when they were planned to, and only for a more u
   voices: Voices,
   gap: Gap,
 ) {
-  expect_run_as_planned(
-    program.build(short_tune(voices), jobs.parse(backlog.lanes_text(seed)), gap)
-  )
+  expect_run_as_planned(build_jobs(backlog.lanes_text(seed), voices, gap))
 }
 
 test "a few jobs run just when they were planned to" (voices: Voices, wishes: Wishes, gap: Gap) {
@@ -339,14 +313,14 @@ test "jobs that share code are drawn whole and as planned, among those that don'
     if entry.job.line % 2 == 0 { entry.repeat = Repeat { interval: 1, times: 1 } }
   }
 
-  run = record(short_tune(voices), entries, gap)
+  run = record(program.build(short_tune(voices), entries, gap))
   expect_drawn_whole(run)
   expect_run_as_planned(run.built)
 }
 
 // This looks only at what the cartridge paints, and not at the plan.
 fn expect_waits_one_row_at_most(job_text: Str, voices: Voices, gap: Gap) {
-  built = program.build(short_tune(voices), jobs.parse(job_text), gap)
+  built = build_jobs(job_text, voices, gap)
   job_list = built.job_list
   seen = tracer.run(built.rom, built.frames * cycles_per_frame)
   painted = backlog.paints(seen, job_list)
@@ -384,15 +358,11 @@ test "a job waits for one row at most, wherever in a row its frame is shown" {
   }
 }
 
-fn record_parade(seed: u32, voices: Voices, gap: Gap) -> Recording {
-  record(short_tune(voices), jobs.parse(parade.generate(seed).repeating), gap)
-}
-
 test "in the generated parades, rounds, erasers and other jobs all pause and run late" {
   gap = each(16, 39, 255)
   var paused = Set<(Bool, Bool)>(), late = Set<(Bool, Bool)>()
   for seed in 0..20 {
-    run = record_parade(u32(seed), 1, gap)
+    run = record(build_jobs(parade.generate(u32(seed)).repeating, 1, gap))
     for stint in run.built.plan.stints {
       job = run.built.job_list[stint.task]
       kind = (job.is_repeated, job.name.ends_with(":erase"))
@@ -414,15 +384,15 @@ test "a repeating job paints what it would if written by hand, and leaves the sa
   voices: Voices,
   gap: Gap,
 ) {
-  repeating = record_parade(seed, voices, gap)
-  by_hand = record(short_tune(voices), jobs.parse(parade.generate(seed).by_hand), 39)
+  repeating = record(build_jobs(parade.generate(seed).repeating, voices, gap))
+  by_hand = record(build_jobs(parade.generate(seed).by_hand, voices, 39))
   expect_drawn_whole(repeating)
   expect paints_by_job(repeating) == paints_by_job(by_hand)
   expect repeating.screens.last() == by_hand.screens.last()
 }
 
 test "repeating never changes the sound" (seed: u32, voices: Voices, gap: Gap) {
-  expect_sound_untouched(record_parade(seed, voices, gap))
+  expect_sound_untouched(record(build_jobs(parade.generate(seed).repeating, voices, gap)))
 }
 
 test "rounds and erasers run and pause by the same rules as other jobs" (
@@ -431,7 +401,7 @@ test "rounds and erasers run and pause by the same rules as other jobs" (
   gap: Gap,
 ) {
   job_text = parade.generate(seed).repeating
-  expect_run_as_planned(program.build(short_tune(voices), jobs.parse(job_text), gap))
+  expect_run_as_planned(build_jobs(job_text, voices, gap))
   expect_waits_one_row_at_most(job_text, voices, gap)
 }
 
@@ -440,7 +410,7 @@ test "a round starts and gives way on time, wherever in a slot or a row a frame 
   job_text = "job scenery from 1 by 9 box flip 1 0 {width} 64 every 1 times 1\n".repeat(count)
     + "job ball from 2 by 3 box dark 0 0 1 2 every 1 times 2"
   for gap in 16..=255 {
-    expect_run_as_planned(program.build(short_tune(1), jobs.parse(job_text), gap))
+    expect_run_as_planned(build_jobs(job_text, 1, gap))
     expect_waits_one_row_at_most(job_text, 1, gap)
   }
 }
@@ -452,10 +422,6 @@ fn any_list(seed: u32) -> Text {
   each(backlog.job_text(seed), backlog.lanes_text(seed), parade.generate(seed).repeating)
 }
 
-fn tune_at(beats: Beats, voices: Voices) -> tune.Tune {
-  tune.parse(backlog.short_tune(voices).replace("tempo 1000", "tempo {beats}"))
-}
-
 test "at another tempo, jobs keep their places in the music, and leave the same picture" (
   seed: u32,
   beats: Beats,
@@ -464,7 +430,7 @@ test "at another tempo, jobs keep their places in the music, and leave the same 
 ) {
   job_text = any_list(seed)
   written = backlog.jobs_in(job_text)
-  run = record(tune_at(200, voices), jobs.parse(job_text), gap, beats)
+  run = record(program.build(short_tune(voices, 200), jobs.parse(job_text), gap, beats))
   expect run.built.job_list.size == written.size
   for at, job in run.built.job_list {
     expect (job.name, job.line, job.shape)
@@ -481,7 +447,7 @@ test "at another tempo, jobs keep their places in the music, and leave the same 
 test "hurrying the generated lists brings jobs into one frame where their order matters" {
   expect [0, 1, 2, 3, 4].any(seed => {
     job_text = backlog.job_text(u32(seed))
-    hurried = program.build(tune_at(200, 1), jobs.parse(job_text), 39, 500).job_list
+    hurried = program.build(short_tune(1, 200), jobs.parse(job_text), 39, 500).job_list
     as_listed = hurried.map(job => Job { ..job, rounded_off: 0 })
     backlog.final_picture(as_listed) != backlog.final_picture(backlog.jobs_in(job_text))
   })
@@ -493,15 +459,17 @@ test "at another tempo, the tune sounds as it would if its file gave that one" (
   voices: Voices,
   gap: Gap,
 ) {
-  run = record(tune_at(200, voices), jobs.parse(parade.generate(seed).repeating), gap, beats)
-  alone = record(tune_at(beats, voices), [], gap)
+  run = record(
+    program.build(short_tune(voices, 200), jobs.parse(parade.generate(seed).repeating), gap, beats)
+  )
+  alone = record(program.build(short_tune(voices, beats), [], gap))
   expect run.samples[..alone.samples.size] == alone.samples
   expect run.outcome.readings == alone.outcome.readings
 }
 
 test "a tune's own tempo builds the same program" (seed: u32, beats: Beats, gap: Gap) {
   job_text = any_list(seed)
-  built = program.build(tune_at(beats, 2), jobs.parse(job_text), gap, beats)
+  built = program.build(short_tune(2, beats), jobs.parse(job_text), gap, beats)
   expect built.job_list == backlog.jobs_in(job_text)
-  expect built == program.build(tune_at(beats, 2), jobs.parse(job_text), gap)
+  expect built == program.build(short_tune(2, beats), jobs.parse(job_text), gap)
 }

@@ -1,15 +1,10 @@
 import ./backlog { jobs_in }
 import ./cpu { Signal }
 import ./parade
+import ./recording { signals_of }
 import ./repeats { Repeat }
 import ./sketches { Sketch }
 import ./tracer
-
-fn signals_of(built: Program, passes: Int) -> List<Signal> {
-  var running = built.power_on(), signals = List<Signal>()
-  for _ in 0..passes { running.run_pass(edit signals) }
-  signals
-}
 
 table Step | word: Str {
   low      | "A2"
