@@ -1,4 +1,4 @@
-import ./by_hand { branch, cartridge }
+import ./assembler { branch, cartridge }
 
 test "passes take equally long, whichever way their branches go" {
   // Register 1 goes between 32,768 and 0, so the sound's branch is taken on every other pass.

@@ -1,4 +1,4 @@
-import ./by_hand { cartridge }
+import ./assembler { cartridge }
 
 test "a listing has the bytes, the cycles and where each jump goes" {
   rom = cartridge(

@@ -1,4 +1,4 @@
-import ./by_hand { branch, cartridge }
+import ./assembler { branch, cartridge }
 
 const pace = Pace { period: 14, update: 7, gap: 7 }
 
