@@ -6,30 +6,6 @@ import ./sound_loop
 
 fn job_for(shape: Shape) -> Job { Job { name: "j", line: 1, from: 0, deadline: 1, shape } }
 
-fn expect_drawn(shape: Shape, gap: Gap) {
-  var stored = List<u8>()
-  routine = compile(job_for(shape), all_rows(job_for(shape)), 7, gap, bytes => {
-    stored.extend(bytes)
-    cpu.header_size
-  })
-
-  signals = run_drawing(routine.bytes, gap, routine.gaps + 2, stored)
-  expected = strokes(shape).map(((ink, at)) => Effect.paint(ink, u16(at))) + [Effect.done(7)]
-  expect signals.map(signal => signal.effect) == expected
-  expect signals[signals.size - 1].cycle / sound_loop.slot_cycles(gap) == routine.gaps - 1
-}
-
-test "the processor paints a shape's pixels once each, and no others" (sketch: Sketch, gap: Gap) {
-  expect_drawn(sketch.shape(), gap)
-}
-
-test "the largest and smallest shapes, in the shortest and longest gaps" {
-  row = "#..#.###".repeat(16)
-  shape = each("box flip 0 0 128 64", "stamp big 0 0", "line dark 127 63 0 0", "line dark 5 5 5 5")
-  found = jobs.parse("bitmap big\n{"{row}\n".repeat(64)}job j from 0 by 1 {shape}")
-  expect_drawn(found[0].job.shape, each(16, 255))
-}
-
 // What job 7 should signal as it draws these rows.
 fn effects_of(shape: Shape, rows: Rows) -> List<Effect> {
   var expected = strokes(shape)
@@ -60,6 +36,22 @@ fn expect_rows_drawn(shape: Shape, rows: Rows, gap: Gap) {
   cost = effort(job_for(shape), gap)
   expect signals[signals.size - 1].cycle / sound_loop.slot_cycles(gap) == cost.gaps(rows)
   expect cost.setup <= 1 and cost.ending <= 1
+
+  // The job signals that it's done in its routine's last gap.
+  if rows.end == shape.row_count() {
+    expect signals[signals.size - 2].cycle / sound_loop.slot_cycles(gap) == routine.gaps - 1
+  }
+}
+
+test "the processor paints a shape's pixels once each, and no others" (sketch: Sketch, gap: Gap) {
+  expect_rows_drawn(sketch.shape(), all_rows(job_for(sketch.shape())), gap)
+}
+
+test "the largest and smallest shapes, in the shortest and longest gaps" {
+  row = "#..#.###".repeat(16)
+  shape = each("box flip 0 0 128 64", "stamp big 0 0", "line dark 127 63 0 0", "line dark 5 5 5 5")
+  found = jobs.parse("bitmap big\n{"{row}\n".repeat(64)}job j from 0 by 1 {shape}")
+  expect_rows_drawn(found[0].job.shape, all_rows(found[0].job), each(16, 255))
 }
 
 test "any run of a shape's rows is painted alone, in the gaps that its effort says" (
