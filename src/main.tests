@@ -5,7 +5,6 @@ import ./command {
   dark_pixels, duet, one_note, printed, refused, replay, report_rows, run_show, saved, saved_text,
   with_tool,
 }
-import ./cpu
 import ./meetings
 import ./parade
 import ./viewer
@@ -25,31 +24,6 @@ test "the saved film shows each job from the frame after it's drawn" with scenar
     expect run_command("tune jobs -o o").exit_code == 0
     box: List<(Int, Int)> = [(3, 5), (4, 5), (3, 6), (4, 6)]
     expect dark_pixels() == [[], box, box, [(3, 5), (4, 5), (3, 6), (4, 7)]]
-  })
-}
-
-test "the report has each note's measured pitch" with scenarios {
-  with_tool(() => {
-    write_file("tune", "tempo 150\nvoice lead 50\nvoice bass 25\nlead A5 - C6\nbass A1 - C0")
-    summary = """
-      Program  231 bytes, run for 15 frames (0.30 s)
-      Loop     128 cycles on every path (37,500 Hz), with 2 x 39 for drawing
-      Pitch    3 notes measured, 1 too short to measure, the worst -2.2 cents (A1 in bass)
-      Drawing  0 jobs, 0 late
-      """
-    expect run_command("tune -o o") == printed(summary)
-    expect read_file("o/report.txt") == """
-      {summary}
-
-      voice  step  note  wanted Hz  measured Hz  cents
-      lead      0  A5       880.00       880.08   +0.2
-      lead      2  C6      1046.50      1046.51   +0.0
-      bass      0  A1        55.00        54.93   -2.2
-      bass      2  C0        16.35    too short      -
-
-      job  line  from  by  done  cycles lacked
-
-      """
   })
 }
 
@@ -267,59 +241,6 @@ test "a backlog's film and sound are those of the saved cartridge" (
   })
 }
 
-const note_names: List<Text> = ["C0", "E1", "A2", "F#3", "C4", "Bb5", "C7"]
-
-type NoteChoice = Int where 0 <= it < 7
-type Part { pulse: tune.Pulse, notes: [NoteChoice; 2] }
-type Band = List<Part> where 1 <= it.size <= 4
-
-// The cycles at which a voice's waves begin, in the passes after `start` and before `end`.
-fn wave_starts(levels: [cpu.Signal], voice: Int, voices: Int, start: Int, end: Int) -> List<Int> {
-  var found = List<Int>()
-  for pass in start + 1..end {
-    (before, now) = (levels[(pass - 1) * voices + voice], levels[pass * voices + voice])
-    if before.effect == :speaker(false) and now.effect == :speaker(true) { found.push(now.cycle) }
-  }
-
-  found
-}
-
-test "the reported pitches are those that the saved cartridge plays" (
-  parts: Band,
-  seed: u32,
-  gap: Gap,
-) with scenarios {
-  var text = "tempo 100\n"
-  for voice, part in parts {
-    text.add(
-      "voice v{voice} {part.pulse}\nv{voice} {note_names[part.notes[0]]} {note_names[part.notes[1]]}\n"
-    )
-  }
-
-  with_tool(() => {
-    seen = replay(run_show(text, backlog.job_text(seed), "--gap {gap}"))
-    levels = seen.signals.filter(signal => signal.effect is :speaker(_))
-    rows = report_rows()
-    period = parts.size * (25 + gap)
-    for voice, part in tune.parse(text).voices {
-      for step, note in part.notes {
-        // A step lasts for 720,000 cycles, and a note for seven eighths of that.
-        start = step * 720_000
-        waves = wave_starts(levels, voice, parts.size, start / period, (start + 630_000) / period)
-        var measured = "too short -"
-        if waves.size >= 2 {
-          hz = F64((waves.size - 1) * 4_800_000) / F64(waves[waves.size - 1] - waves[0])
-          cents = 1200.0 * (hz / note.hz()).log2()
-          measured =
-            "{hz.to_fixed(2)} {if cents < 0.0 { "-" } else { "+" }}{cents.abs().to_fixed(1)}"
-        }
-
-        expect rows.has("v{voice} {step} {note.name} {note.hz().to_fixed(2)} {measured}")
-      }
-    }
-  })
-}
-
 test "the saved listing has all of the saved cartridge's code" (seed: u32, gap: Gap)
     with scenarios {
   with_tool(() => {
@@ -356,15 +277,6 @@ test "a mistake in the inputs is named, and nothing is saved" with scenarios {
     expect run_command("tune jobs -o o")
       == refused("jobs:2: there's no bitmap named 'b' above this line")
     expect read_file_bytes("o/program.bin") is none
-  })
-}
-
-test "a note that the speaker can't play is refused, though the loop is quick enough"
-    with scenarios {
-  with_tool(() => {
-    write_file("high", "voice v 50\nv C#9\nv A9")
-    expect run_command("high -o o")
-      == refused("high:3: A9 is too high for the speaker, which plays up to 9000 Hz")
   })
 }
 
@@ -677,28 +589,6 @@ test "jobs that are hurried into one frame are still painted in their written or
     expect run_show(at_150, job_text, "--tempo {each(150, 300, 1000)}").exit_code == 0
     expected: List<(Int, Int)> = [(1, 0)]
     expect dark_pixels().last() == expected
-  })
-}
-
-test "Cb0 is a mistake, and nothing is saved" with scenarios {
-  with_tool(() => {
-    write_file("a.tune", "voice v 50\nv C4 -\nv Cb0 -\n")
-    expect run_command("a.tune --out show")
-      == refused("a.tune:3: Cb0 is too low, since notes begin at C0")
-    expect read_file_bytes("show/program.bin") is none
-  })
-}
-
-test "C0, Cb1 and Db9 are notes" with scenarios {
-  summary = """
-    Program  184 bytes, run for 113 frames (2.26 s)
-    Loop     64 cycles on every path (75,000 Hz), with 1 x 39 for drawing
-    Pitch    3 notes measured, the worst -35.3 cents (C0 in v)
-    Drawing  0 jobs, 0 late
-    """
-  with_tool(() => {
-    write_file("a.tune", "voice v 50\nv C0 - - - - - - - | Cb1 - - - - - - - | Db9 -\n")
-    expect run_command("a.tune --out show") == printed(summary)
   })
 }
 

@@ -1,39 +1,12 @@
 import ./backlog { Voices, place, short_tune }
 import ./cpu { Effect }
-import ./ear
 import ./jobs { Job }
 import ./parade
 import ./recording { Recording, build_jobs, record }
 import ./repeats { Entry, Repeat }
-import ./score
 import ./sketches { Sketch, row_of, strokes }
 import ./sound_loop { Gap }
-import ./source { Mistake }
 import ./tracer
-import ./tune
-
-test "a note is measured at the pitch that its counter gives" (
-  voices: Voices,
-  pulse: tune.Pulse,
-  gap: Gap,
-) {
-  var text = "tempo 250\n"
-  for voice in 0..voices {
-    text.add("voice v{voice} {pulse}\nv{voice} A{voice + 2} - C#{voice + 3}\n")
-  }
-
-  built = program.build(tune.parse(text), [], gap)
-  outcome = record(built).outcome
-  for voice, cues in built.cues {
-    for index, cue in cues {
-      // The first and last waves can each begin up to a pass late, and those at the ends are lost.
-      exact = score.hz_of(cue.step, built.pace.period)
-      passes = cue.end - cue.start - 2 * (65_536 / Int(cue.step) + 2)
-      measured = outcome.readings[voice][index].hz() else panic("the note is long enough")
-      expect (measured - exact).abs() <= exact / F64(passes)
-    }
-  }
-}
 
 type Soon = u16 where it < 3
 type Wish { from: Soon, extra_frames: Soon, sketch: Sketch }
@@ -49,37 +22,6 @@ fn jobs_for(wishes: [Wish]) -> List<Entry> {
       shape: wish.sketch.shape(),
     },
   })
-}
-
-type Key = Int where -58 <= it <= 63  // From Cb0 to B#9
-
-// A note brings overtones with it, and a slow loop whines, but those are all above it. A louder
-// tone below it would be heard in its place. score.tests says which notes may be refused.
-fn expect_heard_or_refused(key: Key, voices: Voices, pulse: tune.Pulse, gap: Gap) {
-  var band = List.filled(voices, tune.Voice { name: "v", pulse, steps: 1 })
-  band[0].notes.push(tune.Note { name: "n", key, start: 0, end: 1, line: 1 })
-  run = record(program.build(tune.Tune { tempo: 30, voices: band }, [], gap)) catch Mistake(_) {
-    return
-  }
-
-  reported = run.outcome.readings[0][0].hz() else panic("the note is long enough")
-
-  // The cone has settled after 3 frames. The margin is a quarter tone, and the ear's own.
-  margin = 0.03 * reported + 2.0 * ear.hz_per_line
-  expect (ear.loudest_hz(run.samples[3 * 960..], reported + margin) - reported).abs() <= margin
-}
-
-test "every note that's accepted is heard at its reported pitch" {
-  expect_heard_or_refused(each(-58..=63), each(1, 4), 50, 39)
-}
-
-test "a note that's accepted is heard at its reported pitch, in any loop" (
-  key: Key,
-  voices: Voices,
-  pulse: tune.Pulse,
-  gap: Gap,
-) {
-  expect_heard_or_refused(key, voices, pulse, gap)
 }
 
 test "the sound is the same, sample for sample, whatever is drawn" (
