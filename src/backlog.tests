@@ -4,8 +4,9 @@ import random
 import ./cpu { Signal }
 import ./isa
 import ./jobs { Job }
+import ./repeats { Entry }
 import ./screen { Screen }
-import ./sketches { strokes }
+import ./sketches { Sketch, strokes }
 import ./tracer { Trace }
 import ./tune { Tempo, Tune }
 
@@ -88,6 +89,23 @@ pub fn lanes_text(seed: u32) -> Text {
   }
 
   text
+}
+
+pub type Soon = u16 where it < 3
+pub type Wish { from: Soon, extra_frames: Soon, sketch: Sketch }
+pub type Wishes = List<Wish> where it.size <= 8
+
+// A few jobs of any shape, which shrink well when a test fails.
+pub fn jobs_for(wishes: [Wish]) -> List<Entry> {
+  wishes.map(wish => Entry {
+    job: Job {
+      name: "j",
+      line: 1,
+      from: wish.from,
+      deadline: wish.from + 1 + wish.extra_frames,
+      shape: wish.sketch.shape(),
+    },
+  })
 }
 
 pub fn jobs_in(text: Str) -> List<Job> { jobs.parse(text).flat_map(entry => entry.jobs()) }

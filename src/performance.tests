@@ -1,4 +1,4 @@
-import ./backlog { Voices, place, short_tune }
+import ./backlog { Voices, Wishes, jobs_for, place, short_tune }
 import ./cpu { Effect }
 import ./jobs { Job }
 import ./parade
@@ -7,33 +7,6 @@ import ./repeats { Entry, Repeat }
 import ./sketches { Sketch, row_of, strokes }
 import ./sound_loop { Gap }
 import ./tracer
-
-type Soon = u16 where it < 3
-type Wish { from: Soon, extra_frames: Soon, sketch: Sketch }
-type Wishes = List<Wish> where it.size <= 8
-
-fn jobs_for(wishes: [Wish]) -> List<Entry> {
-  wishes.map(wish => Entry {
-    job: Job {
-      name: "j",
-      line: 1,
-      from: wish.from,
-      deadline: wish.from + 1 + wish.extra_frames,
-      shape: wish.sketch.shape(),
-    },
-  })
-}
-
-test "the sound is the same, sample for sample, whatever is drawn" (
-  voices: Voices,
-  wishes: Wishes,
-  gap: Gap,
-) {
-  alone = record(program.build(short_tune(voices), [], gap))
-  woven = record(program.build(short_tune(voices), jobs_for(wishes), gap))
-  expect woven.samples[..alone.samples.size] == alone.samples
-  expect woven.outcome.readings == alone.outcome.readings
-}
 
 test "the last frame has every job, as if they'd been painted in order" (
   voices: Voices,
@@ -130,28 +103,6 @@ test "however often a job pauses, it paints each pixel once, and the picture is 
   gap: Gap,
 ) {
   expect_drawn_whole(record(build_jobs(backlog.lanes_text(seed), voices, gap)))
-}
-
-fn expect_sound_untouched(woven: Recording) {
-  // With no jobs, it's run for just as long.
-  no_jobs = program.build(woven.built.song, [], woven.built.gap)
-  alone = record(Program { ..no_jobs, frames: woven.built.frames })
-  expect woven.samples == alone.samples and woven.outcome.readings == alone.outcome.readings
-
-  // The cone takes a few frames to come to rest.
-  expect woven.samples[min(10 * 960, woven.samples.size)..].all(sample => sample == 0)
-}
-
-test "a backlog leaves the sound as it was, and then adds only silence" (
-  seed: u32,
-  voices: Voices,
-  gap: Gap,
-) {
-  expect_sound_untouched(record(build_jobs(backlog.job_text(seed), voices, gap)))
-}
-
-test "pausing never changes the sound" (seed: u32, voices: Voices, gap: Gap) {
-  expect_sound_untouched(record(build_jobs(backlog.lanes_text(seed), voices, gap)))
 }
 
 // A job is as urgent as any that has to be painted over it, or over one of those.
@@ -331,10 +282,6 @@ test "a repeating job paints what it would if written by hand, and leaves the sa
   expect_drawn_whole(repeating)
   expect paints_by_job(repeating) == paints_by_job(by_hand)
   expect repeating.screens.last() == by_hand.screens.last()
-}
-
-test "repeating never changes the sound" (seed: u32, voices: Voices, gap: Gap) {
-  expect_sound_untouched(record(build_jobs(parade.generate(seed).repeating, voices, gap)))
 }
 
 test "rounds and erasers run and pause by the same rules as other jobs" (
