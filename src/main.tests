@@ -18,15 +18,6 @@ test "a tune becomes a cartridge, a sound and a film" with scenarios {
   })
 }
 
-test "the saved film shows each job from the frame after it's drawn" with scenarios {
-  with_tool(() => {
-    write_file("jobs", "job a from 0 by 1 box dark 3 5 2 2\njob b from 2 by 3 line flip 4 6 4 7")
-    expect run_command("tune jobs -o o").exit_code == 0
-    box: List<(Int, Int)> = [(3, 5), (4, 5), (3, 6), (4, 6)]
-    expect dark_pixels() == [[], box, box, [(3, 5), (4, 5), (3, 6), (4, 7)]]
-  })
-}
-
 test "each late job is reported with the cycles it lacked" with scenarios {
   with_tool(() => {
     write_file(
@@ -212,32 +203,6 @@ test "a job that's as urgent as one to be painted over it doesn't pause for thei
       Late     ball (line 2) lacked 4,502 cycles: due in frame 3, done in frame 4
       Late     moon (line 3) lacked 4,902 cycles: due in frame 3, done in frame 4
       """)
-  })
-}
-
-test "a backlog's film and sound are those of the saved cartridge" (
-  seed: u32,
-  voices: Voices,
-  gap: Gap,
-) with scenarios {
-  with_tool(() => {
-    seen = replay(run_show(backlog.short_tune_text(voices), backlog.job_text(seed), "--gap {gap}"))
-    film_frames = viewer.frames(saved("o/frames.gif"))
-    expect film_frames == backlog.frames(seen.signals, film_frames.size)
-    expect film_frames.last() == backlog.final_picture(backlog.jobs_in(backlog.job_text(seed)))
-
-    var cone = speaker.Speaker(), samples = List<i16>()
-    for frame in 0..film_frames.size {
-      first = seen.signals.partition_point(signal => signal.cycle <= frame * 96_000)
-      for signal in seen.signals[first..] {
-        if signal.cycle > (frame + 1) * 96_000 { break }
-        if signal.effect is :speaker(is_on) { cone.set(signal.cycle - frame * 96_000, is_on) }
-      }
-
-      samples.extend(cone.end_frame())
-    }
-
-    expect saved("o/sound.wav") == wav.header(48_000, u32(samples.size)) + wav.data(samples)
   })
 }
 

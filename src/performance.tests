@@ -4,33 +4,10 @@ import ./jobs { Job }
 import ./parade
 import ./recording { Recording, build_jobs, record }
 import ./repeats { Entry, Repeat }
+import ./rules/pictures { expect_drawn_whole }
 import ./sketches { Sketch, row_of, strokes }
 import ./sound_loop { Gap }
 import ./tracer
-
-test "the last frame has every job, as if they'd been painted in order" (
-  voices: Voices,
-  wishes: Wishes,
-  gap: Gap,
-) {
-  entries = jobs_for(wishes)
-  screens = record(program.build(short_tune(voices), entries, gap)).screens
-  expect screens[screens.size - 1] == backlog.final_picture(entries.map(entry => entry.job))
-}
-
-test "a job isn't seen before its first frame, and is whole in the frame after its finish" (
-  gap: Gap,
-) {
-  run = record(build_jobs("job j from 2 by 3 box dark 0 0 128 40", 2, gap))
-  for frame, shown in run.screens {
-    dark = shown.pixels.count(is_dark => is_dark)
-    expect (dark == 0) == (frame <= 2)
-    if run.outcome.finishes[0] <= frame * cycles_per_frame { expect dark == 128 * 40 }
-
-    // It may take one more gap to signal that it's done.
-    if run.outcome.finishes[0] > frame * cycles_per_frame + 25 + gap + 1 { expect dark < 128 * 40 }
-  }
-}
 
 test "the generated backlogs have late jobs that overlap, and long outlast the tune" {
   run = record(build_jobs(backlog.job_text(u32(each(0..5))), 2, 39))
@@ -71,38 +48,6 @@ test "in the generated lanes, jobs of each kind pause, some often, and some whil
   }
 
   expect kinds.size == 3 and most_pauses >= 3 and most_paused >= 2
-}
-
-fn expect_drawn_whole(run: Recording) {
-  job_list = run.built.job_list
-  seen = tracer.run(run.built.rom, run.screens.size * cycles_per_frame)
-  expect run.outcome.finishes.map(finish => Int(finish)) == backlog.finishes(seen, job_list.size)
-
-  // Each job paints all of its shape, once, before it's done, and nothing else.
-  for job, painted in backlog.paints(seen, job_list) {
-    expected = strokes(job_list[job].shape).map(((ink, at)) => Effect.paint(ink, u16(at)))
-    expect painted.map(each => each.effect) == expected
-    expect painted.all(each => each.cycle > Int(job_list[job].from) * cycles_per_frame)
-  }
-
-  expect run.screens == backlog.frames(seen.signals, run.screens.size)
-  expect run.screens.last() == backlog.final_picture(job_list)
-}
-
-test "in a backlog, each job is drawn whole, and each frame has what was painted by then" (
-  seed: u32,
-  voices: Voices,
-  gap: Gap,
-) {
-  expect_drawn_whole(record(build_jobs(backlog.job_text(seed), voices, gap)))
-}
-
-test "however often a job pauses, it paints each pixel once, and the picture is the same" (
-  seed: u32,
-  voices: Voices,
-  gap: Gap,
-) {
-  expect_drawn_whole(record(build_jobs(backlog.lanes_text(seed), voices, gap)))
 }
 
 // A job is as urgent as any that has to be painted over it, or over one of those.
