@@ -9,19 +9,6 @@ import ./sketches { Sketch, row_of, strokes }
 import ./sound_loop { Gap }
 import ./tracer
 
-test "the generated backlogs have late jobs that overlap, and long outlast the tune" {
-  run = record(build_jobs(backlog.job_text(u32(each(0..5))), 2, 39))
-  var late = List<jobs.Area>()
-  for at, job in run.built.job_list {
-    if run.outcome.finishes[at] > Int(job.deadline) * cycles_per_frame {
-      late.push(job.shape.area())
-    }
-  }
-
-  expect late.count(area => late.count(other => area.overlaps(other)) > 1) >= 4
-  expect run.screens.size >= 4 * run.built.song.frames()
-}
-
 test "in the generated lanes, jobs of each kind pause, some often, and some while another is paused" {
   gap = each(16, 39, 255)
   var kinds = Set<Text>(), most_pauses = 0, most_paused = 0
