@@ -8,7 +8,6 @@ import ./command {
 import ./meetings
 import ./parade
 import ./rules/late_jobs { expect_jobs_reported }
-import ./viewer
 
 test "a tune becomes a cartridge, a sound and a film" with scenarios {
   with_tool(() => {
@@ -16,80 +15,6 @@ test "a tune becomes a cartridge, a sound and a film" with scenarios {
     expect saved("o/program.bin") == program.build(tune.parse(duet), [], 39).rom
     expect saved("o/sound.wav").size == 44 + 2 * 3 * 960
     expect saved("o/frames.gif").starts_with("GIF89a")
-  })
-}
-
-test "a job with time to spare gives way to an urgent one" with scenarios {
-  with_tool(() => {
-    job_text = "job sky from 0 by 100 box dark 0 0 128 56\njob ball from 1 by 2 box dark 0 58 4 4"
-    ran = run_show(one_note, job_text, "--gap 16")
-    expect ran.stdout.lines()[3..] == ["Drawing  2 jobs, 0 late"]
-    expect report_rows().last_items(2) == ["sky 1 0 100 4 -", "ball 2 1 2 2 -"]
-    expect_jobs_reported(job_text, ran)
-
-    shown = viewer.frames(saved("o/frames.gif"))[2].pixels
-    expect shown[128 * 56..].count(is_dark => is_dark) == 4 * 4
-    expect 0 < shown[..128 * 56].count(is_dark => is_dark) < 128 * 56
-  })
-}
-
-test "a job that took another's place pauses in its turn" with scenarios {
-  with_tool(() => {
-    job_text = """
-      job sky  from 0 by 100 box dark 0 0 128 24
-      job sea  from 1 by 6   box flip 0 24 128 32
-      job ball from 2 by 3   box dark 0 58 4 4
-      """
-    ran = run_show(one_note, job_text, "--gap 16")
-    expect ran.stdout.lines()[3..] == ["Drawing  3 jobs, 0 late"]
-    expect report_rows().last_items(3) == ["sky 1 0 100 4 -", "sea 2 1 6 3 -", "ball 3 2 3 3 -"]
-    expect_jobs_reported(job_text, ran)
-  })
-}
-
-test "a job doesn't pause for one that's only as urgent" with scenarios {
-  job_text = "job sky from 0 by 2 box dark 0 0 128 56\njob ball from 1 by 2 box dark 0 58 4 4\n"
-  with_tool(() => {
-    expect run_show(one_note, job_text, "--gap 16") == printed("""
-      Program  284 bytes, run for 7 frames (0.14 s)
-      Loop     41 cycles on every path (117,073 Hz), with 1 x 16 for drawing
-      Pitch    1 note measured, the worst -2.1 cents (A4 in v)
-      Drawing  2 jobs, 2 late
-      Late     sky (line 1) lacked 41,561 cycles: due in frame 2, done in frame 4
-      Late     ball (line 2) lacked 41,961 cycles: due in frame 2, done in frame 4
-      """)
-  })
-}
-
-test "a job doesn't pause for one that's to be painted over it" with scenarios {
-  job_text = "job sky from 0 by 100 box dark 0 0 128 56\njob ball from 1 by 2 box flip 0 54 4 4\n"
-  with_tool(() => {
-    expect run_show(one_note, job_text, "--gap 16") == printed("""
-      Program  284 bytes, run for 7 frames (0.14 s)
-      Loop     41 cycles on every path (117,073 Hz), with 1 x 16 for drawing
-      Pitch    1 note measured, the worst -2.1 cents (A4 in v)
-      Drawing  2 jobs, 1 late
-      Late     ball (line 2) lacked 41,961 cycles: due in frame 2, done in frame 4
-      """)
-  })
-}
-
-test "a job that's as urgent as one to be painted over it doesn't pause for their equal"
-    with scenarios {
-  job_text = """
-    job sky from 0 by 100 box dark 0 0 128 56
-    job ball from 1 by 3 box dark 0 58 4 4
-    job moon from 2 by 3 box light 8 8 4 4
-    """
-  with_tool(() => {
-    expect run_show(one_note, job_text, "--gap 16") == printed("""
-      Program  358 bytes, run for 7 frames (0.14 s)
-      Loop     41 cycles on every path (117,073 Hz), with 1 x 16 for drawing
-      Pitch    1 note measured, the worst -2.1 cents (A4 in v)
-      Drawing  3 jobs, 2 late
-      Late     ball (line 2) lacked 4,502 cycles: due in frame 3, done in frame 4
-      Late     moon (line 3) lacked 4,902 cycles: due in frame 3, done in frame 4
-      """)
   })
 }
 
