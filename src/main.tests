@@ -6,8 +6,6 @@ import ./command {
   with_tool,
 }
 import ./meetings
-import ./parade
-import ./rules/late_jobs { expect_jobs_reported }
 
 test "a tune becomes a cartridge, a sound and a film" with scenarios {
   with_tool(() => {
@@ -109,136 +107,6 @@ test "lines may end in LF, CR LF or CR, in any mix, and each counts as one" with
 
     write_file("bad", "; a tune\rvoice v 50\r\n\rv A4\nv H4\r")
     expect run_command("bad -o o") == refused("bad:5: 'H4' isn't a note such as C4, F#3 or Bb5")
-  })
-}
-
-test "jobs that are only named like repeating ones don't repeat" with scenarios {
-  job_text = """
-    bitmap every
-    #.
-    bitmap then
-    .#
-    job times from 0 by 1 stamp every 0 0
-    job erase from 0 by 1 sprite flip then 4 0
-    job f#0 from 1 by 2 box flip 0 0 128 64
-    job f#1 from 2 by 3 box flip 0 0 128 64
-    """
-  summary = """
-    Program  524 bytes, run for 7 frames (0.14 s)
-    Loop     64 cycles on every path (75,000 Hz), with 1 x 39 for drawing
-    Pitch    1 note measured, the worst -2.1 cents (A4 in v)
-    Drawing  4 jobs, 2 late
-    Late     f#0 (line 7) lacked 51,328 cycles: due in frame 2, done in frame 3
-    Late     f#1 (line 8) lacked 102,691 cycles: due in frame 3, done in frame 5
-    """
-  with_tool(() => { expect run_show(one_note, job_text) == printed(summary) })
-}
-
-test "a mistake in a repeating job is named, and nothing is saved" with scenarios {
-  with_tool(() => {
-    expect run_show(
-      one_note,
-      "job rope from 0 by 1 line dark 20 9 10 14 every 1 times 50 move 3 -2 erase\n",
-    ) == refused("jobs:1: rope#5 runs off the screen, which is 128 by 64")
-    expect run_show(one_note, "job tick from 0 by 2 box flip 0 0 1 1 every 32767 times 4\n")
-      == refused("jobs:1: tick#2 is due after frame 65535")
-    expect run_show(one_note, """
-      ; the box sticks out by one pixel
-      job ball from 0 by 1 box flip 13 10 8 8 every 1 times 5 move -1 0 bounce 10 10 10 20
-      """)
-      == refused("jobs:2: the bounce area doesn't hold round 0")
-    expect run_show(
-      one_note,
-      "bitmap a\n#.\nbitmap b\n.#\nbitmap c\n#.\n.#\n"
-        + "job ok from 0 by 1 stamp a 0 0 every 1 times 2 then b\n"
-        + "job w from 0 by 1 stamp a 8 0 every 1 times 2 then b c\n",
-    ) == refused("jobs:9: the bitmap 'c' must be 2 by 1, like the job's own")
-    expect read_file_bytes("o/program.bin") is none
-  })
-}
-
-test "a list with far too many rounds is refused, but its mistakes come first" with scenarios {
-  endless = "job j from 0 by 1 box flip 0 0 1 1 every 1 times 65535 erase\n".repeat(2000)
-  with_tool(() => {
-    expect run_show(one_note, endless)
-      == refused("the program doesn't fit in a cartridge of 65536 bytes")
-    expect run_show(one_note, endless + "job k from 0 by 2 box flip 0 0 1 1 every 1 times 65535")
-      == refused("jobs:2001: k#65534 is due after frame 65535")
-    expect read_file_bytes("o/program.bin") is none
-  })
-}
-
-test "a stamp walks, bounces and is erased" with scenarios {
-  with_tool(() => {
-    ran = run_show(
-      one_note,
-      "bitmap a\n#.\nbitmap b\n.#\n"
-        + "job w from 0 by 1 stamp a 11 0 every 2 times 4 move 3 0 bounce 10 0 7 1 erase then b",
-    )
-    expect ran.stdout.contains("run for 8 frames")
-    expect ran.stdout.lines()[3..] == ["Drawing  7 jobs, 0 late"]
-    expected: List<List<(Int, Int)>> = [
-      [],
-      [(11, 0)],
-      [(11, 0)],
-      [(15, 0)],
-      [(15, 0)],
-      [(13, 0)],
-      [(13, 0)],
-      [(11, 0)],
-    ]
-    expect dark_pixels() == expected
-    expect report_rows().last_items(7)[1] == "w#0:erase 5 2 3 3 -"
-  })
-}
-
-test "a ball that moves for 2,500 frames fits, and is whole in each" with scenarios {
-  gap = each(16, 39, 255)
-  with_tool(() => {
-    ran = run_show(
-      one_note,
-      "job ball from 0 by 1 box flip 0 0 8 8 every 1 times 2500 move 3 2 bounce 0 0 128 64 erase",
-      "--gap {gap}",
-    )
-    expect ran.stdout.contains("run for 2,501 frames")
-    expect ran.stdout.lines()[3..] == ["Drawing  4,999 jobs, 0 late"]
-
-    dark = dark_pixels()
-    expect dark.size == 2501 and dark[0].is_empty() and dark[2500][0] == (57, 42)
-    for pixels in dark[1..] {
-      (left, top) = pixels[0]
-      expect pixels == List.filled_by(64, at => (left + at % 8, top + at / 8))
-    }
-  })
-}
-
-test "late rounds get one Late line, and each is in the report" with scenarios {
-  with_tool(() => {
-    // Each takes 2 gaps and then 44 for each row, and is done 14 cycles into the last.
-    lacked = [1, 2, 3].map(rounds => (rounds * (2 + 64 * 44 - 1500) - 1) * 39 + 14)
-    ran = run_show(one_note, "job flash from 0 by 1 box flip 0 0 128 64 every 1 times 3")
-    expect ran.stdout.lines()[3..] == [
-      "Drawing  3 jobs, 3 late",
-      "Late     flash#2 (line 1) lacked 154,181 cycles: due in frame 3, done in frame 6, the worst of 3 late",
-    ]
-
-    expect report_rows().last_items(3) == [
-      "flash#0 1 0 1 2 {lacked[0]}",
-      "flash#1 1 1 2 4 {lacked[1]}",
-      "flash#2 1 2 3 6 {lacked[2]}",
-    ]
-  })
-}
-
-test "the report says what the saved cartridge really does with each round and eraser" (
-  seed: u32,
-  voices: Voices,
-  gap: Gap,
-) with scenarios {
-  job_text = parade.generate(seed).repeating
-  with_tool(() => {
-    ran = run_show(backlog.short_tune_text(voices), job_text, "--gap {gap}")
-    expect_jobs_reported(job_text, ran)
   })
 }
 

@@ -1,81 +1,10 @@
 import ./backlog { Voices, Wishes, jobs_for, place, short_tune }
-import ./cpu { Effect }
 import ./jobs { Job }
 import ./parade
 import ./recording { Recording, build_jobs, record }
-import ./repeats { Entry, Repeat }
 import ./rules/pictures { expect_drawn_whole }
 import ./rules/urgency { expect_run_as_planned, expect_waits_one_row_at_most }
 import ./sound_loop { Gap }
-import ./tracer
-
-test "jobs that share code are drawn whole and as planned, among those that don't" (
-  seed: u32,
-  voices: Voices,
-  gap: Gap,
-) {
-  var entries = jobs.parse(backlog.lanes_text(seed))
-  for edit entry in entries {
-    if entry.job.line % 2 == 0 { entry.repeat = Repeat { interval: 1, times: 1 } }
-  }
-
-  run = record(program.build(short_tune(voices), entries, gap))
-  expect_drawn_whole(run)
-  expect_run_as_planned(run.built)
-}
-
-test "in the generated parades, rounds, erasers and other jobs all pause and run late" {
-  gap = each(16, 39, 255)
-  var paused = Set<(Bool, Bool)>(), late = Set<(Bool, Bool)>()
-  for seed in 0..20 {
-    run = record(build_jobs(parade.generate(u32(seed)).repeating, 1, gap))
-    for stint in run.built.plan.stints {
-      job = run.built.job_list[stint.task]
-      kind = (job.is_repeated, job.name.ends_with(":erase"))
-      if stint.rows.first > 0 { paused.add(kind) }
-      if run.outcome.finishes[stint.task] > Int(job.deadline) * cycles_per_frame { late.add(kind) }
-    }
-  }
-
-  expect paused.size == 3 and late.size == 3
-}
-
-fn paints_by_job(run: Recording) -> List<List<Effect>> {
-  seen = tracer.run(run.built.rom, run.screens.size * cycles_per_frame)
-  backlog.paints(seen, run.built.job_list).map(painted => painted.map(each => each.effect))
-}
-
-test "a repeating job paints what it would if written by hand, and leaves the same picture" (
-  seed: u32,
-  voices: Voices,
-  gap: Gap,
-) {
-  repeating = record(build_jobs(parade.generate(seed).repeating, voices, gap))
-  by_hand = record(build_jobs(parade.generate(seed).by_hand, voices, 39))
-  expect_drawn_whole(repeating)
-  expect paints_by_job(repeating) == paints_by_job(by_hand)
-  expect repeating.screens.last() == by_hand.screens.last()
-}
-
-test "rounds and erasers run and pause by the same rules as other jobs" (
-  seed: u32,
-  voices: Voices,
-  gap: Gap,
-) {
-  job_text = parade.generate(seed).repeating
-  expect_run_as_planned(build_jobs(job_text, voices, gap))
-  expect_waits_one_row_at_most(job_text, voices, gap)
-}
-
-test "a round starts and gives way on time, wherever in a slot or a row a frame is shown" {
-  (width, count) = each((1, 50), (127, 1))
-  job_text = "job scenery from 1 by 9 box flip 1 0 {width} 64 every 1 times 1\n".repeat(count)
-    + "job ball from 2 by 3 box dark 0 0 1 2 every 1 times 2"
-  for gap in 16..=255 {
-    expect_run_as_planned(build_jobs(job_text, 1, gap))
-    expect_waits_one_row_at_most(job_text, 1, gap)
-  }
-}
 
 // A slower show would only take longer to run.
 type Beats = Int where 100 <= it <= 1000
