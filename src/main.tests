@@ -1,11 +1,11 @@
-// These tests run the real main on a simulated machine.
+// The command itself: the files that it reads and saves, and how it exits. What it makes of them is
+// tested in src/rules, a rule to a file.
 import server/scenarios { CommandResult, read_file, read_file_bytes, run_command, write_file }
 import ./backlog { Voices }
 import ./command {
   dark_pixels, duet, one_note, printed, refused, replay, report_rows, run_show, saved, saved_text,
   with_tool,
 }
-import ./meetings
 
 test "a tune becomes a cartridge, a sound and a film" with scenarios {
   with_tool(() => {
@@ -107,48 +107,5 @@ test "lines may end in LF, CR LF or CR, in any mix, and each counts as one" with
 
     write_file("bad", "; a tune\rvoice v 50\r\n\rv A4\nv H4\r")
     expect run_command("bad -o o") == refused("bad:5: 'H4' isn't a note such as C4, F#3 or Bb5")
-  })
-}
-
-test "a unison costs no bytes, no cycles and no time for drawing" with scenarios {
-  with_tool(() => {
-    expect run_show(meetings.ending_in_unison) == printed("""
-      Program  231 bytes, run for 75 frames (1.50 s)
-      Loop     128 cycles on every path (37,500 Hz), with 2 x 39 for drawing
-      Pitch    4 notes measured, the worst +2.4 cents (G3 in b)
-      Drawing  0 jobs, 0 late
-      """)
-    expect run_show(meetings.joining_in_unison) == printed("""
-      Program  231 bytes, run for 100 frames (2.00 s)
-      Loop     128 cycles on every path (37,500 Hz), with 2 x 39 for drawing
-      Pitch    4 notes measured, the worst -4.1 cents (D2 in b)
-      Drawing  0 jobs, 0 late
-      """)
-
-    job_text = "job flash from 50 by 51 box flip 0 0 128 64\n"
-    expect run_show(meetings.three_in_unison, job_text) == printed("""
-      Program  412 bytes, run for 75 frames (1.50 s)
-      Loop     192 cycles on every path (25,000 Hz), with 3 x 39 for drawing
-      Pitch    6 notes measured, the worst +1.0 cents (F3 in c)
-      Drawing  1 job, 1 late
-      Late     flash (line 1) lacked 51,328 cycles: due in frame 51, done in frame 52
-      """)
-  })
-}
-
-test "a note on another's overtone costs no bytes and no cycles" with scenarios {
-  with_tool(() => {
-    expect run_show(meetings.ending_on_an_octave) == printed("""
-      Program  231 bytes, run for 75 frames (1.50 s)
-      Loop     128 cycles on every path (37,500 Hz), with 2 x 39 for drawing
-      Pitch    4 notes measured, the worst +2.4 cents (G3 in bass)
-      Drawing  0 jobs, 0 late
-      """)
-    expect run_show(meetings.joining_a_twelfth_below) == printed("""
-      Program  231 bytes, run for 100 frames (2.00 s)
-      Loop     128 cycles on every path (37,500 Hz), with 2 x 39 for drawing
-      Pitch    4 notes measured, the worst -4.1 cents (D2 in bass)
-      Drawing  0 jobs, 0 late
-      """)
   })
 }

@@ -1,11 +1,13 @@
 // Listens to notes that meet, and compares each with how it sounds alone.
 import random { Rng }
-import ./ear
-import ./program
-import ./recording { record, signals_of }
-import ./score
-import ./sound_loop { Gap }
-import ./tune { Note, Tempo, Tune, Voice }
+import server/scenarios
+import ../command { printed, run_show, with_tool }
+import ../ear
+import ../program
+import ../recording { record, signals_of }
+import ../score
+import ../sound_loop { Gap }
+import ../tune { Note, Tempo, Tune, Voice }
 
 // The same tune, with the other voices resting.
 fn solo(song: Tune, kept: Int) -> Tune {
@@ -28,7 +30,7 @@ fn expect_share(text: Str, hz: F64, first: Int, end: Int, share: F64, voices: [I
   }
 }
 
-pub const ending_in_unison = """
+const ending_in_unison = """
   voice a 50
   voice b 50
   a G5 - - - - - - - | C5 - - -
@@ -39,7 +41,7 @@ test "two voices that end on one note don't silence it" {
   expect_share(ending_in_unison, 523.25, 48_000, 71_250, 1.0, [0, 1])
 }
 
-pub const joining_in_unison = """
+const joining_in_unison = """
   voice a 25
   voice b 25
   a B4 - - - - - - - | C5 - - - - - - -
@@ -50,7 +52,7 @@ test "a voice that joins a held note doesn't silence it" {
   expect_share(joining_in_unison, 523.25, 72_000, 95_250, 1.0, [0, 1])
 }
 
-pub const three_in_unison = """
+const three_in_unison = """
   voice a 50
   voice b 50
   voice c 50
@@ -63,7 +65,7 @@ test "three voices on one note are no weaker than one" {
   expect_share(three_in_unison, 523.25, 48_000, 71_250, 1.0, [0, 1, 2])
 }
 
-pub const ending_on_an_octave = """
+const ending_on_an_octave = """
   voice lead 12
   voice bass 12
   lead G4 - - - - - - - | C5 - - -
@@ -74,7 +76,7 @@ test "a note isn't canceled by the octave below it" {
   expect_share(ending_on_an_octave, 523.25, 48_000, 52_800, 0.5, [0])
 }
 
-pub const joining_a_twelfth_below = """
+const joining_a_twelfth_below = """
   voice lead 12
   voice bass 50
   lead G5 - - - - - - - | G5 - - - - - - -
@@ -83,6 +85,49 @@ pub const joining_a_twelfth_below = """
 
 test "a held note isn't canceled by a bass that comes in a twelfth below it" {
   expect_share(joining_a_twelfth_below, 783.99, 72_000, 76_800, 0.5, [0])
+}
+
+test "a unison costs no bytes, no cycles and no time for drawing" with scenarios {
+  with_tool(() => {
+    expect run_show(ending_in_unison) == printed("""
+      Program  231 bytes, run for 75 frames (1.50 s)
+      Loop     128 cycles on every path (37,500 Hz), with 2 x 39 for drawing
+      Pitch    4 notes measured, the worst +2.4 cents (G3 in b)
+      Drawing  0 jobs, 0 late
+      """)
+    expect run_show(joining_in_unison) == printed("""
+      Program  231 bytes, run for 100 frames (2.00 s)
+      Loop     128 cycles on every path (37,500 Hz), with 2 x 39 for drawing
+      Pitch    4 notes measured, the worst -4.1 cents (D2 in b)
+      Drawing  0 jobs, 0 late
+      """)
+
+    job_text = "job flash from 50 by 51 box flip 0 0 128 64\n"
+    expect run_show(three_in_unison, job_text) == printed("""
+      Program  412 bytes, run for 75 frames (1.50 s)
+      Loop     192 cycles on every path (25,000 Hz), with 3 x 39 for drawing
+      Pitch    6 notes measured, the worst +1.0 cents (F3 in c)
+      Drawing  1 job, 1 late
+      Late     flash (line 1) lacked 51,328 cycles: due in frame 51, done in frame 52
+      """)
+  })
+}
+
+test "a note on another's overtone costs no bytes and no cycles" with scenarios {
+  with_tool(() => {
+    expect run_show(ending_on_an_octave) == printed("""
+      Program  231 bytes, run for 75 frames (1.50 s)
+      Loop     128 cycles on every path (37,500 Hz), with 2 x 39 for drawing
+      Pitch    4 notes measured, the worst +2.4 cents (G3 in bass)
+      Drawing  0 jobs, 0 late
+      """)
+    expect run_show(joining_a_twelfth_below) == printed("""
+      Program  231 bytes, run for 100 frames (2.00 s)
+      Loop     128 cycles on every path (37,500 Hz), with 2 x 39 for drawing
+      Pitch    4 notes measured, the worst -4.1 cents (D2 in bass)
+      Drawing  0 jobs, 0 late
+      """)
+  })
 }
 
 // `beat` is a number of steps that lasts for a quarter of a second or more, and `rest` is how many
