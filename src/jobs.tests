@@ -142,3 +142,9 @@ test "only bitmaps of the same size can take turns" {
 }
 
 expect mistake_in_shape("box dark 0 0 1 1 1").starts_with("3: expected 'box INK")
+
+test "a shape with a word too many or too few is named before a mistake in its words" {
+  shape =
+    each("box red 0 0 1 1 1", "box red 0 0 1 every 1 times 2", "stamp c 0 0 0 every 1 times 2")
+  expect mistake_in_shape(shape).starts_with("3: expected 'box INK")
+}

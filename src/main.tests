@@ -55,6 +55,13 @@ test "a mistake in the inputs is named, and nothing is saved" with scenarios {
   })
 }
 
+test "a mistake in the jobs is named before one in the tune" with scenarios {
+  with_tool(() => {
+    expect run_show("voice v 50\nv X", "job j from 0 by 1 stamp b 0 0")
+      == refused("jobs:1: there's no bitmap named 'b' above this line")
+  })
+}
+
 test "a wrong option or a missing file exits with 2" with scenarios {
   with_tool(() => {
     expect run_command("x -o o")
@@ -71,9 +78,10 @@ test "an input is never overwritten" with scenarios {
     expected = refused("{name} is an input, so choose another folder for --out")
     write_file(name, duet)
     expect run_command("{name} -o .") == expected
-    write_file(name, "; no jobs")
+    job_text = each("; no jobs", "job dot from 0 by 1 box dark 0 0 1 1\n")
+    write_file(name, job_text)
     expect run_command("tune {name} -o .") == expected
-    expect read_file(name) == "; no jobs" and read_file("program.bin") is none
+    expect read_file(name) == job_text and read_file("program.bin") is none
   })
 }
 

@@ -130,6 +130,28 @@ test "a note on another's overtone costs no bytes and no cycles" with scenarios 
   })
 }
 
+test "four voices meet in unisons and on overtones, in a slow loop" with scenarios {
+  tune_text = """
+    tempo 150
+    voice s 12
+    voice a 25
+    voice t 50
+    voice b 50
+    s E5 - G5 - | C5 - - - | .
+    a C5 - - -  | C5 - - - | .
+    t G3 - . E4 | C4 - - - | .
+    b C3 - - -  | . . C3 - | C0
+    """
+  with_tool(() => {
+    expect run_show(tune_text, options: "--gap 100") == printed("""
+      Program  437 bytes, run for 45 frames (0.90 s)
+      Loop     500 cycles on every path (9,600 Hz), with 4 x 100 for drawing
+      Pitch    10 notes measured, 1 too short to measure, the worst +1.0 cents (E4 in t)
+      Drawing  0 jobs, 0 late
+      """)
+  })
+}
+
 // `beat` is a number of steps that lasts for a quarter of a second or more, and `rest` is how many
 // steps each voice rests for between its two notes.
 data Stage { voices: Int, tempo: Tempo, gap: Gap, beat: Int, rest: Int }

@@ -42,6 +42,18 @@ test "a note that the speaker can't play is refused, though the loop is quick en
   })
 }
 
+test "the first note above the speaker's range, or above half of the loop's rate, is refused"
+    with scenarios {
+  four_voices = "voice a 50\nvoice b 50\nvoice c 50\nvoice d 50\na C7\nb D7\n"
+  with_tool(() => {
+    expect run_show("voice v 50\nv C#9\nv D9\n")
+      == refused("tune:3: D9 is too high for the speaker, which plays up to 9000 Hz")
+    expect run_show(four_voices, options: "--gap 255") == refused(
+      "tune:6: D7 is too high for a loop of 1120 cycles. Try fewer voices or a shorter gap"
+    )
+  })
+}
+
 type Key = Int where -58 <= it <= 63  // From Cb0 to B#9
 
 // A note brings overtones with it, and a slow loop whines, but those are all above it. A louder

@@ -61,6 +61,29 @@ test "a ball that moves for 2,500 frames fits, and is whole in each" with scenar
   })
 }
 
+test "a stamp, a box and a line repeat together, each with a subroutine of its own" with scenarios {
+  tune_text = "voice lead 50\nvoice bass 25\nlead E5 - C5 -\nbass A2 - C3 -\n"
+  job_text = """
+    bitmap a
+    #.
+    ##
+    bitmap b
+    .#
+    ##
+    job w from 0 by 1 stamp a 11 58 every 2 times 6 move 3 -1 bounce 10 56 7 8 erase then b
+    job sky from 0 by 30 box flip 0 0 128 56 every 2 times 2
+    job rope from 3 by 4 line dark 40 63 60 57 every 1 times 3 move 5 0 erase
+    """
+  with_tool(() => {
+    expect run_show(tune_text, job_text) == printed("""
+      Program  1,015 bytes, run for 25 frames (0.50 s)
+      Loop     128 cycles on every path (37,500 Hz), with 2 x 39 for drawing
+      Pitch    4 notes measured, the worst +2.8 cents (C3 in bass)
+      Drawing  18 jobs, 0 late
+      """)
+  })
+}
+
 test "jobs that are only named like repeating ones don't repeat" with scenarios {
   job_text = """
     bitmap every
@@ -103,6 +126,13 @@ test "a mistake in a repeating job is named, and nothing is saved" with scenario
         + "job w from 0 by 1 stamp a 8 0 every 1 times 2 then b c\n",
     ) == refused("jobs:9: the bitmap 'c' must be 2 by 1, like the job's own")
     expect read_file_bytes("o/program.bin") is none
+  })
+}
+
+test "rounds that don't fit in a cartridge are refused" with scenarios {
+  with_tool(() => {
+    expect run_show(one_note, "job dot from 0 by 1 box flip 0 0 1 1 every 1 times 5500\n")
+      == refused("the program doesn't fit in a cartridge of 65536 bytes")
   })
 }
 

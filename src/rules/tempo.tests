@@ -58,6 +58,25 @@ test "hurried rounds may be late, since the computer is no faster" with scenario
   })
 }
 
+test "hurried jobs and rounds that come to share frames are all late" with scenarios {
+  job_text = """
+    job wipe from 11 by 12 box light 0 0 128 60
+    job wall from 10 by 12 box dark 0 0 128 60 every 3 times 3 erase
+    job dot from 12 by 13 box flip 0 63 1 1
+    """
+  with_tool(() => {
+    expect run_show(at_150, job_text, "--tempo 450") == printed("""
+      Program  601 bytes, run for 15 frames (0.30 s)
+      Loop     64 cycles on every path (75,000 Hz), with 1 x 39 for drawing
+      Pitch    2 notes measured, the worst -2.0 cents (A4 in v)
+      Drawing  7 jobs, 7 late
+      Late     wipe (line 1) lacked 147,463 cycles: due in frame 4, done in frame 7
+      Late     wall#2 (line 2) lacked 442,664 cycles: due in frame 6, done in frame 14, the worst of 5 late
+      Late     dot (line 3) lacked 89,016 cycles: due in frame 5, done in frame 7
+      """)
+  })
+}
+
 test "a repeating job doesn't drift at another tempo" with scenarios {
   with_tool(() => {
     job_text = "job tick from 0 by 1 box flip 0 0 1 1 every 5 times 200\n"
@@ -102,6 +121,16 @@ test "a show that's slowed beyond the last frame is refused, even if it's also t
       "tune: at tempo 1, the tune lasts 66000 frames, but the computer counts only to 65535"
     )
     expect read_file_bytes("o/program.bin") is none
+  })
+}
+
+test "a job that's slowed too far is named before a note that's too high" with scenarios {
+  with_tool(() => {
+    too_high = "{at_150}v D9\n"
+    expect run_show(too_high, "job j from 0 by 43691 box dark 0 0 1 1", "--tempo 100")
+      == refused("jobs:1: at tempo 100, j is due after frame 65535")
+    expect run_show(too_high, "job j from 0 by 43690 box dark 0 0 1 1", "--tempo 100")
+      == refused("tune:4: D9 is too high for the speaker, which plays up to 9000 Hz")
   })
 }
 

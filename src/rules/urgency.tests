@@ -35,7 +35,12 @@ test "a job that took another's place pauses in its turn" with scenarios {
       job ball from 2 by 3   box dark 0 58 4 4
       """
     ran = run_show(one_note, job_text, "--gap 16")
-    expect ran.stdout.lines()[3..] == ["Drawing  3 jobs, 0 late"]
+    expect ran == printed("""
+      Program  500 bytes, run for 7 frames (0.14 s)
+      Loop     41 cycles on every path (117,073 Hz), with 1 x 16 for drawing
+      Pitch    1 note measured, the worst -2.1 cents (A4 in v)
+      Drawing  3 jobs, 0 late
+      """)
     expect report_rows().last_items(3) == ["sky 1 0 100 4 -", "sea 2 1 6 3 -", "ball 3 2 3 3 -"]
     expect_jobs_reported(job_text, ran)
   })
