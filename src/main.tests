@@ -1,11 +1,8 @@
 // The command itself: the files that it reads and saves, and how it exits. What it makes of them is
 // tested in src/rules, a rule to a file.
 import server/scenarios { CommandResult, read_file, read_file_bytes, run_command, write_file }
-import ./backlog { Voices }
-import ./command {
-  dark_pixels, duet, one_note, printed, refused, replay, report_rows, run_show, saved, saved_text,
-  with_tool,
-}
+import ./backlog
+import ./command { duet, one_note, printed, refused, run_show, saved, saved_text, with_tool }
 
 test "a tune becomes a cartridge, a sound and a film" with scenarios {
   with_tool(() => {
