@@ -1,6 +1,5 @@
 // Runs a cartridge that has passed the timing check, a pass of its sound loop at a time.
 import ./cpu { Cpu, Signal }
-import ./isa { Op }
 import ./machine
 import ./same_sound { Cartridge, speaker_signals }
 import ./slots
@@ -102,24 +101,6 @@ pub fn Computer.run_pass(edit self, edit signals: List<Signal>) {
 
     if @cpu.pc == @chart.loop_start { return }
   }
-}
-
-// What an instruction of the sound loop does can't depend on where the drawing has got to.
-pub fn sound_ignores_drawing(a: Cpu, b: Cpu, op: Op, rom: [u8]) -> ProofOnly<Bool> {
-  proved require timing.may_sound(op) and op is not :swap(_)
-  proved require a.pc == b.pc and a.cycles == b.cycles and same_voices(a, b)
-  claim result
-
-  var first = copy a, second = copy b
-  var first_signals = List<Signal>(), second_signals = List<Signal>()
-  first.execute(op, rom, edit first_signals)
-  second.execute(op, rom, edit second_signals)
-  proof_only(
-    first.pc == second.pc
-      and first.cycles == second.cycles
-      and same_voices(first, second)
-      and first_signals == second_signals
-  )
 }
 
 spec fn Computer.cartridge(self) -> Cartridge { Cartridge { rom: @rom, chart: @chart } }

@@ -1,8 +1,9 @@
 import ./assembler { branch, cartridge }
+import ./isa
 
 test "passes take equally long, whichever way their branches go" {
   // Register 1 goes between 32,768 and 0, so the sound's branch is taken on every other pass.
-  sound: List<Op> = [
+  sound: List<isa.Op> = [
     :bump(1, 0x8000),
     :below(0, 1, 7),
     :speaker(false),
@@ -12,7 +13,7 @@ test "passes take equally long, whichever way their branches go" {
     :wait(1),
   ]
 
-  drawing = branch(24, 1) + [Op.done(9)]
+  drawing = branch(24, 1) + [isa.Op.done(9)]
   var computer = Computer(cartridge(sound, drawing), Pace { period: 18, update: 10, gap: 8 })
   var signals = List<Signal>()
   for pass in 1..=3 {
@@ -33,7 +34,7 @@ test "a cartridge that wouldn't keep time isn't run" {
 
 test "a subroutine comes back to each of its callers, in the next gap" {
   // The drawing begins at 73, and the subroutine at 87.
-  drawing: List<Op> = [
+  drawing: List<isa.Op> = [
     :call(87),
     :call(87),
     :done(2),

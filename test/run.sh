@@ -9,7 +9,7 @@ grep -q '^Drawing  91 jobs, 2 late' summary
 grep -q '^Late     flash (line 179) lacked 51,328 cycles' summary
 test "$(wc -c < show/sound.wav)" -eq $((44 + 640 * 960 * 2))
 
-# No job pauses in the example, so pausing must cost it nothing, down to the last byte.
+# These pin the example's five files. Renew them only for a change that's meant to alter those.
 (cd show && cksum frames.gif program.bin program.txt report.txt sound.wav) > sums
 diff sums - <<EOF
 505697971 33508 frames.gif
