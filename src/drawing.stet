@@ -1,8 +1,9 @@
 // Compiles a job, or some of its rows, into the code that draws it.
 import ./arguments { Arguments }
 import ./block { Block, fork, straight }
+import ./geometry { Area, Point }
 import ./isa { Ink, Op, Register }
-import ./jobs { Area, Bitmap, Job, Point, Shape }
+import ./jobs { Bitmap, Job, Shape }
 import ./screen
 import ./sound_loop { Gap }
 import ./timing { first_drawing_register }

@@ -1,7 +1,7 @@
 // Collects the frames as an animated GIF. A frame that repeats lengthens the picture before it,
 // and a new picture holds only the rectangle that changed.
+import ./geometry { Area }
 import ./isa { frames_per_second }
-import ./jobs { Area }
 import ./lzw
 import ./screen { Screen }
 

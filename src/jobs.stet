@@ -1,15 +1,9 @@
 // Reads a list of drawing jobs. README.md describes the format.
+import ./geometry { Area, Point }
 import ./isa { Ink }
 import ./repeats { Entry, Repeat }
 import ./screen
 import ./source { Line }
-
-pub type X = Int where 0 <= it < screen.width
-pub type Y = Int where 0 <= it < screen.height
-pub data Point { x: X, y: Y }
-
-// Both corners are inside it.
-pub data Area { left: X, top: Y, right: X, bottom: Y } where left <= right and top <= bottom
 
 // A sprite's rows are the size of its area. `paper` is for its dots, which it skips if that's none.
 pub type Shape =
@@ -31,17 +25,6 @@ pub data Job {
   is_repeated: Bool = false,
   rounded_off: Int = 0,
 } where from < deadline
-
-pub fn Area.width(self) -> Int { @right - @left + 1 }
-pub fn Area.height(self) -> Int { @bottom - @top + 1 }
-
-pub fn Area.overlaps(self, other: Area) -> Bool {
-  @left <= other.right and other.left <= @right and @top <= other.bottom and other.top <= @bottom
-}
-
-pub fn Area.holds(self, inner: Area) -> Bool {
-  @left <= inner.left and inner.right <= @right and @top <= inner.top and inner.bottom <= @bottom
-}
 
 // The smallest area that holds the shape.
 pub fn Shape.area(self) -> Area {

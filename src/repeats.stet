@@ -1,6 +1,7 @@
 // Turns a repeating job into its rounds and erasers, each of which is a job like any other.
+import ./geometry { Area, Point }
 import ./isa { Ink }
-import ./jobs { Area, Bitmap, Job, Point, Shape }
+import ./jobs { Bitmap, Job, Shape }
 import ./screen
 
 pub const max_count = 65_535

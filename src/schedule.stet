@@ -1,8 +1,8 @@
 // Chooses the order of the jobs, and where they pause. Padding makes each row's length exact, so
 // this is settled before the program runs.
 import ./drawing { Effort, Rows }
+import ./geometry { Area }
 import ./isa { Op, cycles_per_frame }
-import ./jobs { Area }
 import ./sound_loop { Gap, slot_cycles, update_cycles }
 
 pub data Task { from: u16, rounded_off: Int = 0, deadline: u16, area: Area, effort: Effort }

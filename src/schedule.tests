@@ -1,11 +1,11 @@
 // With a gap of 39, a frame has 1,500 gaps.
-fn task(from: u16, deadline: u16, left: jobs.X, right: jobs.X, gaps: Int = 100) -> Task {
+fn task(from: u16, deadline: u16, left: geometry.X, right: geometry.X, gaps: Int = 100) -> Task {
   effort = Effort { rows: 1, setup: 0, per_row: gaps, ending: 0 }
   Task { from, deadline, area: Area { left, top: 0, right, bottom: 0 }, effort }
 }
 
 // It has one gap of setup, and then its rows, in the column `x`.
-fn tall_task(from: u16, deadline: u16, x: jobs.X, rows: Size, per_row: Size) -> Task {
+fn tall_task(from: u16, deadline: u16, x: geometry.X, rows: Size, per_row: Size) -> Task {
   Task { ..task(from, deadline, x, x), effort: Effort { rows, setup: 1, per_row, ending: 0 } }
 }
 

@@ -1,7 +1,8 @@
 // Shapes for generated tests, and a plain way to paint them that shares nothing with the compiler.
 import random
+import ./geometry { Area, Point }
 import ./isa { Ink }
-import ./jobs { Area, Point, Shape }
+import ./jobs { Shape }
 
 pub type Across = Int where 1 <= it <= 128
 pub type Down = Int where 1 <= it <= 64

@@ -2,8 +2,8 @@
 import server/scenarios { CommandResult, run_command, write_file }
 import ../backlog { Voices }
 import ../command { duet, replay, report_rows, run_show, saved, saved_text, with_tool }
+import ../geometry { Area }
 import ../isa { cycles_per_frame }
-import ../jobs
 import ../recording { build_jobs, record }
 import ../sound_loop { Gap }
 
@@ -123,7 +123,7 @@ test "a job that pauses is reported once, and is done after its last row" (
 
 test "the generated backlogs have late jobs that overlap, and long outlast the tune" {
   run = record(build_jobs(backlog.job_text(u32(each(0..5))), 2, 39))
-  var late = List<jobs.Area>()
+  var late = List<Area>()
   for at, job in run.built.job_list {
     if run.outcome.finishes[at] > Int(job.deadline) * cycles_per_frame {
       late.push(job.shape.area())
