@@ -3,6 +3,7 @@
 import random
 import ./cpu { Signal }
 import ./isa
+import ./job_parser
 import ./jobs { Job }
 import ./repeats { Entry }
 import ./screen { Screen }
@@ -108,7 +109,7 @@ pub fn jobs_for(wishes: [Wish]) -> List<Entry> {
   })
 }
 
-pub fn jobs_in(text: Str) -> List<Job> { jobs.parse(text).flat_map(entry => entry.jobs()) }
+pub fn jobs_in(text: Str) -> List<Job> { job_parser.parse(text).flat_map(entry => entry.jobs()) }
 
 // Where it comes in the show, before any rounding.
 pub fn place(job: Job) -> (u16, Int) { (job.from, job.rounded_off) }

@@ -1,5 +1,6 @@
 import ./bench { run_drawing }
 import ./cpu { Effect }
+import ./job_parser
 import ./jobs { Shape }
 import ./sketches { Sketch, row_of, strokes }
 import ./sound_loop
@@ -50,7 +51,7 @@ test "the processor paints a shape's pixels once each, and no others" (sketch: S
 test "the largest and smallest shapes, in the shortest and longest gaps" {
   row = "#..#.###".repeat(16)
   shape = each("box flip 0 0 128 64", "stamp big 0 0", "line dark 127 63 0 0", "line dark 5 5 5 5")
-  found = jobs.parse("bitmap big\n{"{row}\n".repeat(64)}job j from 0 by 1 {shape}")
+  found = job_parser.parse("bitmap big\n{"{row}\n".repeat(64)}job j from 0 by 1 {shape}")
   expect_rows_drawn(found[0].job.shape, all_rows(found[0].job), each(16, 255))
 }
 
@@ -65,7 +66,7 @@ test "any run of a shape's rows is painted alone, in the gaps that its effort sa
 
 test "the first, middle and last rows, alone and together, in every gap" {
   shape = each("box flip 3 61 125 3", "box flip 9 9 1 3", "stamp b 5 7", "sprite flip b 111 0")
-  found = jobs.parse(
+  found = job_parser.parse(
     "bitmap b\n#..#.###.#..#.##.\n.................\n.##.#...#.##.#..#\njob j from 0 by 1 {shape}"
   )
   for gap in 16..=255 {
@@ -119,7 +120,7 @@ test "a subroutine draws each kind of shape, in every gap" {
     "stamp row 0 0",
     "line dark 9 9 7 2",
   )
-  found = jobs.parse(
+  found = job_parser.parse(
     "bitmap b\n#..#.###.#..#.##.\n.##.#...#.##.#..#\nbitmap row\n#.#\njob j from 0 by 1 {shape}"
   )[0].job.shape
   for gap in 16..=255 {

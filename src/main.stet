@@ -3,7 +3,7 @@ import cli
 import io
 import system
 import ./film { Film }
-import ./jobs
+import ./job_parser
 import ./listing
 import ./performance
 import ./program { Program }
@@ -43,7 +43,7 @@ fn refusal(file: cli.File, mistake: Mistake) -> Refusal {
 
 fn read_jobs(file: cli.File) -> List<Entry> {
   text = io.read_text(file.path())
-  jobs.parse(text) catch mistake { fail refusal(file, mistake) }
+  job_parser.parse(text) catch mistake { fail refusal(file, mistake) }
 }
 
 fn build(options: Options) -> Program {

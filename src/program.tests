@@ -1,5 +1,6 @@
 import ./backlog { jobs_in }
 import ./cpu { Signal }
+import ./job_parser
 import ./parade
 import ./recording { signals_of }
 import ./repeats { Repeat }
@@ -104,7 +105,7 @@ test "a tune's cartridges have the same music, however the jobs repeat" (
   seed: u32,
   gap: Gap,
 ) {
-  expect_same_music(parts, jobs.parse(parade.generate(seed).repeating), gap)
+  expect_same_music(parts, job_parser.parse(parade.generate(seed).repeating), gap)
 }
 
 test "a note that outlasts its timer goes on without a break" {
@@ -133,7 +134,7 @@ test "a tune that doesn't fit in a cartridge is refused" {
 }
 
 test "jobs that don't fit in a cartridge are refused" {
-  too_many = jobs.parse("job j from 0 by 1 box dark 0 0 1 1\n".repeat(3000))
+  too_many = job_parser.parse("job j from 0 by 1 box dark 0 0 1 1\n".repeat(3000))
   expect build(tune.parse("voice v 50"), too_many, 39) fails TooLarge {}
 }
 
@@ -151,7 +152,7 @@ fn pausing_jobs() -> List<Entry> {
     text.add("job dot from {from} by {from + 1} box flip 127 0 1 1\n")
   }
 
-  jobs.parse(text)
+  job_parser.parse(text)
 }
 
 test "a bitmap is stored once, however often its job pauses" {
@@ -199,8 +200,8 @@ test "once each bitmap has had its turn, moving and pausing take 12 bytes a stin
   seed: u32,
   gap: Gap,
 ) {
-  var entries =
-    jobs.parse(parade.generate(seed).repeating).filter(entry => entry.repeat?.bounce is not none)
+  var entries = job_parser.parse(parade.generate(seed).repeating)
+    .filter(entry => entry.repeat?.bounce is not none)
   fixed_costs = [3, 20].map(times => {
     for edit entry in entries {
       if edit entry.repeat is some(repeat) { repeat.times = times }
@@ -216,7 +217,7 @@ test "once each bitmap has had its turn, moving and pausing take 12 bytes a stin
 fn build_dots(times: Int) -> Program {
   build(
     tune.parse("voice v 50"),
-    jobs.parse("job j from 0 by 1 box flip 0 0 1 1 every 1 times {times}"),
+    job_parser.parse("job j from 0 by 1 box flip 0 0 1 1 every 1 times {times}"),
     39,
   )
 }

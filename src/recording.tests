@@ -1,7 +1,7 @@
 // Builds a program and plays it, without the command, and keeps all that came out.
 import ./backlog { Voices, short_tune }
 import ./cpu { Signal }
-import ./jobs
+import ./job_parser
 import ./performance { Outcome }
 import ./program { Program }
 import ./screen { Screen }
@@ -21,7 +21,7 @@ pub fn record(take built: Program) -> Recording {
 
 // A program that draws these jobs beside the short tune.
 pub fn build_jobs(job_text: Str, voices: Voices, gap: Gap) -> Program {
-  program.build(short_tune(voices), jobs.parse(job_text), gap)
+  program.build(short_tune(voices), job_parser.parse(job_text), gap)
 }
 
 pub fn signals_of(built: Program, passes: Int) -> List<Signal> {

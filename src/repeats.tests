@@ -1,9 +1,12 @@
 import ./backlog { jobs_in }
+import ./job_parser
 import ./parade
 
 const bitmaps = "bitmap a\n#.\nbitmap b\n.#\nbitmap c\n##\n"
 
-fn job_for(shape: Str) -> Job { jobs.parse("{bitmaps}job j from 3 by 5 {shape}")[0].job }
+fn job_for(shape: Str) -> Job {
+  job_parser.parse("{bitmaps}job j from 3 by 5 {shape}")[0].job
+}
 
 fn expect_shapes(first: Str, take repeat: Repeat, rest: [Str]) {
   expect Entry { job: job_for(first), repeat }.jobs().map(job => job.shape)

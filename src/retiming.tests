@@ -1,4 +1,5 @@
 import ./backlog { jobs_in }
+import ./job_parser
 
 const hurried = Retiming { own: 150, played: 180 }
 const slowed = Retiming { own: 150, played: 100 }
@@ -11,7 +12,7 @@ fn frames(retiming: Retiming, text: Str) -> List<Text> {
 }
 
 fn mistake_in(retiming: Retiming, text: Str) -> Text {
-  entries = jobs.parse(text) catch _ { panic("it's right as it's written") }
+  entries = job_parser.parse(text) catch _ { panic("it's right as it's written") }
   retiming.ensure_in_time(entries) catch e { return "{e.mistake.line else 0}: {e.mistake.message}" }
   "none"
 }

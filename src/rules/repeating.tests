@@ -6,7 +6,7 @@ import ../command {
 }
 import ../cpu { Effect }
 import ../isa { cycles_per_frame }
-import ../jobs
+import ../job_parser
 import ../parade
 import ../program { Program }
 import ../recording { Recording, build_jobs, record }
@@ -215,7 +215,7 @@ test "jobs that share code are drawn whole and as planned, among those that don'
   voices: Voices,
   gap: Gap,
 ) {
-  var entries = jobs.parse(backlog.lanes_text(seed))
+  var entries = job_parser.parse(backlog.lanes_text(seed))
   for edit entry in entries {
     if entry.job.line % 2 == 0 { entry.repeat = Repeat { interval: 1, times: 1 } }
   }

@@ -4,6 +4,7 @@ import ../backlog { Voices, Wishes, jobs_for, place, short_tune }
 import ../command { one_note, printed, report_rows, run_show, saved, with_tool }
 import ../cpu { Effect }
 import ../isa { cycles_per_frame }
+import ../job_parser
 import ../jobs { Job }
 import ../program { Program }
 import ../recording { build_jobs }
@@ -96,7 +97,7 @@ test "in the generated lanes, jobs of each kind pause, some often, and some whil
   gap = each(16, 39, 255)
   var kinds = Set<Text>(), most_pauses = 0, most_paused = 0
   for seed in 0..20 {
-    entries = jobs.parse(backlog.lanes_text(u32(seed)))
+    entries = job_parser.parse(backlog.lanes_text(u32(seed)))
     var pauses = Map<Int, Int>()  // For each job that has begun, and isn't done
     for stint in program.build(short_tune(1), entries, gap).plan.stints {
       shape = entries[stint.task].job.shape
@@ -205,7 +206,8 @@ test "a few jobs run just when they were planned to" (voices: Voices, wishes: Wi
 }
 
 test "a job starts when it was planned to, wherever in a slot its frame is shown" {
-  entries = jobs.parse("job a from 1 by 2 line dark 0 0 9 3\njob b from 2 by 3 box dark 0 0 2 2")
+  entries =
+    job_parser.parse("job a from 1 by 2 line dark 0 0 9 3\njob b from 2 by 3 box dark 0 0 2 2")
   for gap in 16..=255 {
     expect_run_as_planned(program.build(short_tune(1), entries, gap))
   }
