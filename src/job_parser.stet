@@ -54,7 +54,8 @@ fn place_sprite(
   :sprite(ink, paper, area_from(line, "the shape", corner, rows[0].size, rows.size), rows)
 }
 
-fn read_shape(line: Line, words: [Str], bitmaps: Bitmaps) -> Shape {
+// Returns none unless the words have the form of a shape.
+fn read_shape(line: Line, words: [Str], bitmaps: Bitmaps) -> Shape? {
   match words {
     ["box", ink, x, y, w, h] => {
       (width, height) = read_size(line, w, h)
@@ -66,10 +67,25 @@ fn read_shape(line: Line, words: [Str], bitmaps: Bitmaps) -> Shape {
       place_sprite(line, bitmaps, name, read_point(line, x, y), read_ink(line, ink), none)
     ["stamp", name, x, y] =>
       place_sprite(line, bitmaps, name, read_point(line, x, y), :dark, :light)
-    else => fail line.mistake(
-      "expected 'box INK X Y W H', 'line INK X Y X Y', 'sprite INK BITMAP X Y' or 'stamp BITMAP X Y'"
-    )
+    else => none
   }
+}
+
+fn is_repeat_word(word: Str) -> Bool {
+  word is "every" | "times" | "move" | "bounce" | "erase" | "then"
+}
+
+// Returns the shape that the words begin with, and the rest, which say how it repeats. A bitmap may
+// be named `every`, so such a word ends the shape only if there's a whole one before it.
+fn read_leading_shape(line: Line, words: [Str], bitmaps: Bitmaps) -> (Shape, [Str]) {
+  for end in 0..=words.size {
+    if end < words.size and not is_repeat_word(words[end]) { continue }
+    if read_shape(line, words[..end], bitmaps) is some(shape) { return (shape, words[end..]) }
+  }
+
+  fail line.mistake(
+    "expected 'box INK X Y W H', 'line INK X Y X Y', 'sprite INK BITMAP X Y' or 'stamp BITMAP X Y'"
+  )
 }
 
 fn read_more_bitmaps(
@@ -127,34 +143,16 @@ fn read_repeat(line: Line, words: [Str], shape: Shape, bitmaps: Bitmaps) -> Repe
   repeat
 }
 
-// Where the words for repeating begin, after a shape's. They're found by counting, since a bitmap
-// may be named `every`.
-fn repeat_start(words: [Str]) -> Int? {
-  at = match words {
-    ["stamp", ..] => 4
-    ["sprite", ..] => 5
-    else => 6
-  }
-
-  if (try words.get(at)) is "every" | "times" | "move" | "bounce" | "erase" | "then" {
-    at
-  } else {
-    none
-  }
-}
-
 fn read_entry(line: Line, bitmaps: Bitmaps) -> Entry {
   ["job", name, "from", first, "by", last, ..] = line.words
     else fail line.mistake("expected 'job NAME from FRAME by FRAME SHAPE' or 'bitmap NAME'")
   from = line.read_number(first, "the first frame", 0, isa.last_frame - 1)
   deadline = line.read_number(last, "the deadline", from + 1, isa.last_frame)
-  words = line.words[6..]
-  shape_end = repeat_start(words) else words.size
-  shape = read_shape(line, words[..shape_end], bitmaps)
+  (shape, repeat_words) = read_leading_shape(line, line.words[6..], bitmaps)
   job = Job { name, line: line.number, from: u16(from), deadline: u16(deadline), shape }
-  if shape_end == words.size { return Entry { job } }
+  if repeat_words.is_empty() { return Entry { job } }
 
-  repeat = read_repeat(line, words[shape_end..], job.shape, bitmaps)
+  repeat = read_repeat(line, repeat_words, job.shape, bitmaps)
   match repeat.first_misfit(job) {
     none => Entry { job, repeat }
     some(:off_screen(round)) => fail off_screen(line, repeats.round_name(job, round))
