@@ -133,13 +133,13 @@ fn draw(edit code: Weaver, shape: Shape, setup: Setup) {
   }
 }
 
-// What a routine needs to draw these rows, and to signal `number` if they end the job. `store`
-// returns the address of a sprite's bits in the cartridge.
-pub fn arguments_for<E>(
+// What a routine needs to draw these rows, and to signal `number` if they end the job.
+// `address_of` says where a sprite's bits are in the cartridge.
+fn arguments_for<E>(
   job: Job,
   rows: Rows,
   number: u16,
-  store: fn([u8]) -> u16 fails E,
+  address_of: fn([u8]) -> u16 fails E,
 ) -> Arguments {
   require rows.end <= job.shape.row_count() and number != arguments.pausing
 
@@ -150,7 +150,7 @@ pub fn arguments_for<E>(
 
   first_bits = match job.shape {
     :sprite(_, _, area, bitmap) =>
-      store(bits(bitmap)) + rows.first * 2 * area.width().ceil_div(word_bits)
+      address_of(bits(bitmap)) + rows.first * 2 * area.width().ceil_div(word_bits)
     :box(_, _) | :line(_, _, _) => 0
   }
 
@@ -198,21 +198,31 @@ fn subroutine(shape: Shape, rows: Int, gap: Gap) -> Routine {
   code.leave()
 }
 
-// The routine waits for the job's first frame, draws these rows, and signals `number` if it has
-// drawn the last. Other jobs may run between two of a job's routines, since neither leaves anything
-// in a register for the other. A round or an eraser gets a subroutine, which has to be called.
+// A job has a routine of its own, unless it's a round or an eraser. Those share a subroutine, which
+// has to be called with these arguments.
+pub type Code = own(Routine) | shared(Routine, Arguments)
+
+fn Code.routine(self) -> read Routine {
+  match self {
+    :own(routine) | :shared(routine, _) => routine
+  }
+}
+
+// The code waits for the job's first frame, draws these rows, and signals `number` if it has drawn
+// the last. Other jobs may run between two of a job's routines, since neither leaves anything in a
+// register for the other.
 pub fn compile<E>(
   job: Job,
   rows: Rows,
   number: u16,
   gap: Gap,
-  store: fn([u8]) -> u16 fails E,
-) -> Routine {
-  given = arguments_for(job, rows, number, store)
+  address_of: fn([u8]) -> u16 fails E,
+) -> Code {
+  given = arguments_for(job, rows, number, address_of)
   if job.is_repeated {
-    subroutine(job.shape, given.rows, gap)
+    :shared(subroutine(job.shape, given.rows, gap), given)
   } else {
-    own_routine(job.shape, given, gap)
+    :own(own_routine(job.shape, given, gap))
   }
 }
 
@@ -227,22 +237,20 @@ pub fn Effort.gaps(self, rows: Rows) -> Int {
 }
 
 // Neither a job's number nor its bitmap's address changes how long it takes.
-fn gaps_for(job: Job, first: Size, end: Size, gap: Gap) -> Int {
-  compile(job, Rows { first, end }, 0, gap, _ => 0).gaps
+fn sample_code(job: Job, first: Size, end: Size, gap: Gap) -> Code {
+  compile(job, Rows { first, end }, 0, gap, _ => 0)
 }
 
 // A job's rows all take equally long, so measuring three of its routines is enough.
 pub fn effort(job: Job, gap: Gap) -> Effort {
   rows = job.shape.row_count()
-  whole = gaps_for(job, 0, rows, gap)
-
-  // A subroutine spends its first gap on finding out which frame to wait for.
-  lead = if job.is_repeated { 1 } else { 0 }
+  whole = sample_code(job, 0, rows, gap)
+  (gaps, lead) = (whole.routine().gaps, whole.routine().lead)
   if rows == 1 {
-    return Effort { rows, setup: lead, per_row: whole - lead, ending: 0, lead }
+    return Effort { rows, setup: lead, per_row: gaps - lead, ending: 0, lead }
   }
 
-  per_row = whole - gaps_for(job, 1, rows, gap)
-  setup = gaps_for(job, 0, 1, gap) - per_row
-  Effort { rows, setup, per_row, ending: whole - setup - rows * per_row, lead }
+  per_row = gaps - sample_code(job, 1, rows, gap).routine().gaps
+  setup = sample_code(job, 0, 1, gap).routine().gaps - per_row
+  Effort { rows, setup, per_row, ending: gaps - setup - rows * per_row, lead }
 }

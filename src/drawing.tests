@@ -24,10 +24,10 @@ fn rows_between(shape: Shape, a: u8, b: u8) -> Rows {
 // The routine is followed by a signal of 8, to show when the next job would begin.
 fn expect_rows_drawn(shape: Shape, rows: Rows, gap: Gap) {
   var stored = List<u8>()
-  routine = compile(job_for(shape), rows, 7, gap, bytes => {
+  :own(routine) = compile(job_for(shape), rows, 7, gap, bytes => {
     stored.extend(bytes)
     cpu.header_size
-  })
+  }) else panic("the job doesn't repeat")
 
   var next = Weaver(gap)
   next.put(one(:done(8)))
@@ -83,11 +83,14 @@ expect bits([[true, false, true], [false, false, true]]) == [0, 0b1010_0000, 0, 
 // Calls a subroutine that was compiled for the whole shape, and then signals 8.
 fn expect_rows_called(shape: Shape, rows: Rows, gap: Gap) {
   job = Job { ..job_for(shape), is_repeated: true }
-  var stored = compile(job, all_rows(job), 0, gap, _ => 0).bytes
-  given = arguments_for(job, rows, 7, bytes => {
+  whole = compile(job, all_rows(job), 0, gap, _ => 0)
+  var stored = whole.routine().bytes
+  :shared(for_rows, given) = compile(job, rows, 7, gap, bytes => {
     stored.extend(bytes)
     u16(cpu.header_size + stored.size - bytes.size)
-  })
+  }) else panic("the job repeats")
+
+  expect for_rows.bytes == whole.routine().bytes
 
   var before = Weaver(gap), after = Weaver(gap)
   before.put(one(:set(arguments.cursor, u16(cpu.header_size + stored.size))))

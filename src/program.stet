@@ -3,7 +3,7 @@
 import ./arguments
 import ./computer { Computer }
 import ./cpu
-import ./drawing { Rows }
+import ./drawing
 import ./isa { Op, cycles_per_frame }
 import ./jobs { Job }
 import ./phasing
@@ -44,34 +44,45 @@ fn append(edit rom: List<u8>, bytes: [u8]) -> u16 {
   address
 }
 
-// Adds a bitmap or a subroutine to the cartridge once, however many jobs and stints use it, and
-// returns its address.
-fn store(edit rom: List<u8>, edit addresses: Map<List<u8>, u16>, bytes: [u8]) -> u16 {
+// Where each bitmap and subroutine is in the cartridge, by its bytes.
+type Addresses = Map<List<u8>, u16>
+
+// Adds a bitmap or a subroutine to the cartridge once, however many jobs use it, and returns its
+// address.
+fn store(edit rom: List<u8>, edit addresses: Addresses, bytes: [u8]) -> u16 {
   if addresses.get(bytes) is some(address) { return address }
   address = append(edit rom, bytes)
   addresses[bytes] = address
   address
 }
 
-// A stint's own bytes. `call_item` is empty unless its code is a call.
-data Piece { code: List<u8>, call_item: List<u8> = [] }
+// A call and its arguments.
+const call_size = Op.call(0).size() + arguments.size
 
-fn compile_rows(
-  edit rom: List<u8>,
-  edit addresses: Map<List<u8>, u16>,
-  job: Job,
-  rows: Rows,
-  number: u16,
-  gap: Gap,
-) -> Piece {
-  routine = drawing.compile(job, rows, number, gap, bits => store(edit rom, edit addresses, bits))
-  if not job.is_repeated { return Piece { code: routine.bytes } }
+// Adds the jobs' bitmaps and subroutines to the cartridge, in the order that the jobs are listed.
+// Pauses only add code, so it refuses jobs that don't fit even whole, before the slower scheduling.
+fn store_shared(edit rom: List<u8>, job_list: [Job], gap: Gap) -> Addresses {
+  var addresses: Addresses = Map(), unpaused_size = 0
+  for number, job in job_list {
+    rows = drawing.all_rows(job)
+    match drawing.compile(
+      job,
+      rows,
+      u16(number),
+      gap,
+      bits => store(edit rom, edit addresses, bits),
+    ) {
+      :own(routine) => unpaused_size += routine.bytes.size
+      :shared(subroutine, _) => {
+        _ = store(edit rom, edit addresses, subroutine.bytes)
+        unpaused_size += call_size
+      }
+    }
 
-  given = drawing.arguments_for(job, rows, number, bits => store(edit rom, edit addresses, bits))
-  Piece {
-    code: Op.call(store(edit rom, edit addresses, routine.bytes)).bytes(),
-    call_item: given.bytes(),
+    ensure_room(rom, unpaused_size)
   }
+
+  addresses
 }
 
 fn task(job: Job, gap: Gap) -> Task {
@@ -89,28 +100,24 @@ data Compiled { plan: Schedule, code: List<u8>, call_table: List<u8> }
 
 // Adds the jobs' bitmaps and subroutines to the cartridge, and returns the rest.
 fn compile_jobs(edit rom: List<u8>, job_list: [Job], gap: Gap) -> Compiled {
-  // Pauses only add code, so jobs that don't fit whole are refused before the slower scheduling.
-  var addresses = Map<List<u8>, u16>(), size = 0
-  for number, job in job_list {
-    whole = compile_rows(edit rom, edit addresses, job, drawing.all_rows(job), u16(number), gap)
-    size += whole.code.size + whole.call_item.size
-    ensure_room(rom, size)
-  }
-
+  // Any of a job's rows have the same bitmap and subroutine as all of them, so these are all
+  // stored.
+  addresses = store_shared(edit rom, job_list, gap)
   plan = schedule.plan(job_list.map(job => task(job, gap)), gap)
   var code = List<u8>(), call_table = List<u8>()
   for stint in plan.stints {
-    piece =
-      compile_rows(edit rom, edit addresses, job_list[stint.task], stint.rows, u16(stint.task), gap)
-    code.extend(piece.code)
-    call_table.extend(piece.call_item)
+    job = job_list[stint.task]
+    match drawing.compile(job, stint.rows, u16(stint.task), gap, bits => addresses[bits]) {
+      :own(routine) => code.extend(routine.bytes)
+      :shared(subroutine, given) => {
+        code.extend(Op.call(addresses[subroutine.bytes]).bytes())
+        call_table.extend(given.bytes())
+      }
+    }
   }
 
   Compiled { plan, code, call_table }
 }
-
-// A call and its arguments.
-const call_size = Op.call(0).size() + arguments.size
 
 // Rounds that can't fit are refused before they're made, since there could be billions.
 fn all_jobs(rom: [u8], entries: [Entry], retiming: Retiming) -> List<Job> {

@@ -4,11 +4,12 @@ import ./block { Block, straight }
 import ./isa { Distance, Op, Register, taken_penalty }
 import ./sound_loop { Gap }
 
-// Code that begins at the start of a gap, and runs for `gaps` of them if its frame has come.
-pub data Routine { bytes: List<u8>, gaps: Int }
+// Code that begins at the start of a gap, and runs for `gaps` of them if its frame has come. The
+// first `lead` of those come before it looks at the clock.
+pub data Routine { bytes: List<u8>, gaps: Int, lead: Size }
 
 // `used` is how many cycles of the open gap are filled, and `gaps` how many come before it.
-pub type Weaver { gap: Gap, bytes: List<u8> = [], used: Int = 0, gaps: Int = 0 }
+pub type Weaver { gap: Gap, bytes: List<u8> = [], used: Int = 0, gaps: Int = 0, lead: Size = 0 }
 
 const swap_cycles = Op.swap(0).cycles()
 const exit_cycles = Op.count(0, 0).cycles() + taken_penalty
@@ -67,6 +68,7 @@ pub fn Weaver.wait_for(edit self, frame: u16) {
 // as a gap begins.
 pub fn Weaver.wait_for_frame_in(edit self, frame: Register) {
   @end_gap()
+  @lead = @gaps
   @go_back_unless(@bytes.size, distance => :shown(frame, distance))
 }
 
@@ -107,11 +109,11 @@ pub fn Weaver.unroll(edit self, times: Int, counter: Register, body: [Block]) {
 
 pub fn Weaver.finish(take self) -> Routine {
   @end_gap()
-  Routine { bytes: @bytes, gaps: @gaps }
+  Routine { bytes: @bytes, gaps: @gaps, lead: @lead }
 }
 
 // Ends a subroutine. The code after its call begins the next gap.
 pub fn Weaver.leave(self) -> Routine {
   padding = block.padding(@gap - @used - Op.leave.cycles())
-  Routine { bytes: @bytes + padding.bytes + Op.leave.bytes(), gaps: @gaps + 1 }
+  Routine { bytes: @bytes + padding.bytes + Op.leave.bytes(), gaps: @gaps + 1, lead: @lead }
 }
