@@ -4,7 +4,7 @@ import random
 import ./cpu { Signal }
 import ./isa
 import ./job_parser
-import ./jobs { Job }
+import ./jobs { Job, Start }
 import ./repeats { Entry }
 import ./screen { Screen }
 import ./sketches { Sketch, strokes }
@@ -102,7 +102,7 @@ pub fn jobs_for(wishes: [Wish]) -> List<Entry> {
     job: Job {
       name: "j",
       line: 1,
-      from: wish.from,
+      from: Start { frame: wish.from },
       deadline: wish.from + 1 + wish.extra_frames,
       shape: wish.sketch.shape(),
     },
@@ -112,7 +112,7 @@ pub fn jobs_for(wishes: [Wish]) -> List<Entry> {
 pub fn jobs_in(text: Str) -> List<Job> { job_parser.parse(text).flat_map(entry => entry.jobs()) }
 
 // Where it comes in the show, before any rounding.
-pub fn place(job: Job) -> (u16, Int) { (job.from, job.rounded_off) }
+pub fn place(job: Job) -> (u16, Int) { (job.from.frame, job.from.rounded_off) }
 
 // The cycle at which each job signaled that it was done, which it has to do exactly once.
 pub fn finishes(seen: Trace, count: Int) -> List<Int> {

@@ -155,7 +155,7 @@ fn arguments_for<E>(
   }
 
   Arguments {
-    from: job.from,
+    from: job.from.frame,
     number: if rows.end == job.shape.row_count() { number } else { arguments.pausing },
     pixel: u16(first_pixel),
     source: u16(first_bits),

@@ -5,7 +5,9 @@ import ./jobs { Shape }
 import ./sketches { Sketch, row_of, strokes }
 import ./sound_loop
 
-fn job_for(shape: Shape) -> Job { Job { name: "j", line: 1, from: 0, deadline: 1, shape } }
+fn job_for(shape: Shape) -> Job {
+  Job { name: "j", line: 1, from: jobs.Start { frame: 0 }, deadline: 1, shape }
+}
 
 // What job 7 should signal as it draws these rows.
 fn effects_of(shape: Shape, rows: Rows) -> List<Effect> {

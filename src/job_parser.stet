@@ -1,7 +1,7 @@
 // Reads a list of drawing jobs. README.md describes the format.
 import ./geometry { Area, Point }
 import ./isa { Ink }
-import ./jobs { Bitmap, Job, Shape }
+import ./jobs { Bitmap, Job, Shape, Start }
 import ./repeats { Entry, Repeat }
 import ./screen
 import ./source { Line }
@@ -149,7 +149,14 @@ fn read_entry(line: Line, bitmaps: Bitmaps) -> Entry {
   from = line.read_number(first, "the first frame", 0, isa.last_frame - 1)
   deadline = line.read_number(last, "the deadline", from + 1, isa.last_frame)
   (shape, repeat_words) = read_leading_shape(line, line.words[6..], bitmaps)
-  job = Job { name, line: line.number, from: u16(from), deadline: u16(deadline), shape }
+  job = Job {
+    name,
+    line: line.number,
+    from: Start { frame: u16(from) },
+    deadline: u16(deadline),
+    shape,
+  }
+
   if repeat_words.is_empty() { return Entry { job } }
 
   repeat = read_repeat(line, repeat_words, job.shape, bitmaps)

@@ -19,8 +19,14 @@ test "each kind of shape" {
   whole = Area { left: 0, top: 0, right: 127, bottom: 63 }
   corner = Area { ..whole, left: 125, top: 62 }
   arrow = Frozen<Bitmap>.of([[true, false, false], [false, true, true]])
-  expect found[0].job
-    == Job { name: "a", line: 4, from: 0, deadline: 65_535, shape: :box(:dark, whole) }
+  expect found[0].job == Job {
+    name: "a",
+    line: 4,
+    from: Start { frame: 0 },
+    deadline: 65_535,
+    shape: :box(:dark, whole),
+  }
+
   expect found[1].job.shape == :line(:flip, Point { x: 127, y: 63 }, Point { x: 0, y: 5 })
   expect found[2].job.shape == :sprite(:light, none, corner, arrow)
   expect found[3].job.shape == :sprite(:dark, :light, corner, arrow)

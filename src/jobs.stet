@@ -10,18 +10,22 @@ pub type Shape =
 
 pub type Bitmap = List<List<Bool>>
 
-// It may begin once the frame `from` has been shown, and should be finished in the frame
-// `deadline`. `is_repeated` is true for the rounds and erasers of a repeating job. `rounded_off` is
-// the remainder that `from` lost if it was retimed, which orders the jobs that now share a frame.
+// A job may begin once this frame has been shown. Jobs are painted in the order of their starts. At
+// another tempo several may be rounded down to one frame, and what each lost keeps them in order.
+pub data Start { frame: u16, rounded_off: Int = 0 }
+
+Start is Ordered
+
+// It should be finished in the frame `deadline`. `is_repeated` is true for the rounds and erasers
+// of a repeating job.
 pub data Job {
   name: Text,
   line: Int,
-  from: u16,
+  from: Start,
   deadline: u16,
   shape: Shape,
   is_repeated: Bool = false,
-  rounded_off: Int = 0,
-} where from < deadline
+} where from.frame < deadline
 
 // The smallest area that holds the shape.
 pub fn Shape.area(self) -> Area {

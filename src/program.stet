@@ -88,7 +88,6 @@ fn store_shared(edit rom: List<u8>, job_list: [Job], gap: Gap) -> Addresses {
 fn task(job: Job, gap: Gap) -> Task {
   Task {
     from: job.from,
-    rounded_off: job.rounded_off,
     deadline: job.deadline,
     area: job.shape.area(),
     effort: drawing.effort(job, gap),

@@ -89,7 +89,7 @@ fn expect_same_music(parts: Band, entries: [Entry], gap: Gap) {
 }
 
 fn job_for(sketch: Sketch) -> Job {
-  Job { name: "j", line: 1, from: 0, deadline: 1, shape: sketch.shape() }
+  Job { name: "j", line: 1, from: jobs.Start { frame: 0 }, deadline: 1, shape: sketch.shape() }
 }
 
 test "a tune's cartridges have the same music, whatever the jobs" (

@@ -1,7 +1,7 @@
 // Turns a repeating job into its rounds and erasers, each of which is a job like any other.
 import ./geometry { Area, Point }
 import ./isa { Ink }
-import ./jobs { Bitmap, Job, Shape }
+import ./jobs { Bitmap, Job, Shape, Start }
 import ./screen
 
 pub const max_count = 65_535
@@ -79,7 +79,7 @@ spec fn Repeat.fits_until(self, job: Job, end: Int) -> Bool {
 spec fn Repeat.is_placed(self, job: Job, at: Int, made: Job) -> Bool {
   (round, timed_as) = if @erases { (at / 2, (at + 1) / 2) } else { (at, at) }
   @has_area(job, round, made.shape.area())
-    and made.from == job.from + timed_as * @interval
+    and made.from.frame == job.from.frame + timed_as * @interval
     and made.deadline == job.deadline + timed_as * @interval
 }
 
@@ -185,7 +185,7 @@ fn Repeat.round(self, job: Job, round: Int) -> Job {
   Job {
     name: round_name(job, round),
     line: job.line,
-    from: u16(job.from + round * @interval),
+    from: Start { frame: u16(job.from.frame + round * @interval) },
     deadline: u16(job.deadline + round * @interval),
     shape: @shape(job.shape, round),
     is_repeated: true,

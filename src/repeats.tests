@@ -24,7 +24,7 @@ test "an eraser comes after its round, with the next round's frames" {
     repeat: Repeat { interval: 10, times: 3, erases: true },
   }
 
-  expect entry.jobs().map(job => "{job.name} {job.line} {job.from} {job.deadline}")
+  expect entry.jobs().map(job => "{job.name} {job.line} {job.from.frame} {job.deadline}")
     == ["j#0 7 3 5", "j#0:erase 7 13 15", "j#1 7 13 15", "j#1:erase 7 23 25", "j#2 7 23 25"]
 }
 

@@ -132,7 +132,14 @@ fn job_table(drawn: [Drawn]) -> Text {
   for each in drawn {
     job = each.job
     lacked = each.lacked.map(cycles => "{cycles}") else "-"
-    rows.push([job.name, "{job.line}", "{job.from}", "{job.deadline}", "{each.frame}", lacked])
+    rows.push([
+      job.name,
+      "{job.line}",
+      "{job.from.frame}",
+      "{job.deadline}",
+      "{each.frame}",
+      lacked,
+    ])
   }
 
   unicode.format_table(rows, [:left, :right, :right, :right, :right, :right])

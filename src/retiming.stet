@@ -1,7 +1,7 @@
 // Moves jobs to other frames, so that they keep their places in a tune that's played at another
 // tempo.
 import ./isa { last_frame }
-import ./jobs { Job }
+import ./jobs { Job, Start }
 import ./repeats { Entry }
 import ./source { Mistake }
 import ./tune { Tempo }
@@ -15,7 +15,7 @@ pub data Overdue { mistake: Mistake }
 // `job` may begin less than a frame before its place in the music, and is due less than a frame
 // after its deadline's. A frame times its tempo is a place in the music.
 pub spec fn Retiming.keeps_place(self, written: Job, job: Job) -> Bool {
-  0 <= written.from * @own - job.from * @played < @played
+  0 <= written.from.frame * @own - job.from.frame * @played < @played
     and 0 <= job.deadline * @played - written.deadline * @own < @played
 }
 
@@ -31,13 +31,12 @@ spec fn rounds(entry: Entry) -> Int { entry.repeat?.times else 1 }
 
 pub fn Retiming.job(self, written: Job) -> Job {
   claim @keeps_place(written, result)
-  claim if @own == @played and written.rounded_off == 0 { result == written }
+  claim if @own == @played and written.from.rounded_off == 0 { result == written }
 
-  scaled = Int(written.from) * @own
+  scaled = Int(written.from.frame) * @own
   Job {
     ..written,
-    from: u16(scaled / @played),
-    rounded_off: scaled % @played,
+    from: Start { frame: u16(scaled / @played), rounded_off: scaled % @played },
     deadline: u16((Int(written.deadline) * @own).ceil_div(@played)),
   }
 }
@@ -46,8 +45,7 @@ pub fn Retiming.job(self, written: Job) -> Job {
 pub proof fn keeps_order(retiming: Retiming, a: Job, b: Job) {
   require max(a.deadline, b.deadline) * retiming.own <= 65_535 * retiming.played
 
-  spec (new_a, new_b) = (retiming.job(a), retiming.job(b))
-  claim ((new_a.from, new_a.rounded_off) < (new_b.from, new_b.rounded_off)) == (a.from < b.from)
+  claim (retiming.job(a).from < retiming.job(b).from) == (a.from.frame < b.from.frame)
 }
 
 // The first round that would be due after the last frame. A job that doesn't repeat has only round

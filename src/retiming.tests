@@ -7,7 +7,7 @@ const slowed = Retiming { own: 150, played: 100 }
 fn frames(retiming: Retiming, text: Str) -> List<Text> {
   jobs_in(text).map(written => {
     job = retiming.job(written)
-    "{job.from}-{job.deadline}"
+    "{job.from.frame}-{job.deadline}"
   })
 }
 

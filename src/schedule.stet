@@ -3,9 +3,10 @@
 import ./drawing { Effort, Rows }
 import ./geometry { Area }
 import ./isa { Op, cycles_per_frame }
+import ./jobs { Start }
 import ./sound_loop { Gap, slot_cycles, update_cycles }
 
-pub data Task { from: u16, rounded_off: Int = 0, deadline: u16, area: Area, effort: Effort }
+pub data Task { from: Start, deadline: u16, area: Area, effort: Effort }
 
 // Rows of the task at this position that are drawn without a pause, in the gaps from `start` up to
 // `end`.
@@ -14,18 +15,16 @@ pub data Stint { task: Size, rows: Rows, start: Int, end: Int }
 // The last of the stints ends within `gaps` gaps of the start.
 pub data Schedule { stints: List<Stint>, gaps: Int }
 
-// The first gap whose first instruction finds that the frame has been shown.
-fn first_gap(frame: u16, gap: Gap) -> Int {
-  (Int(frame) * cycles_per_frame - update_cycles - Op.reached(0, 0).cycles()).ceil_div(
+// The first gap whose first instruction finds that the start's frame has been shown.
+fn first_gap(from: Start, gap: Gap) -> Int {
+  (Int(from.frame) * cycles_per_frame - update_cycles - Op.reached(0, 0).cycles()).ceil_div(
     slot_cycles(gap)
   )
 }
 
 // The order in which the tasks would be painted if none were hurried.
 spec fn comes_before(tasks: [Task], a: Int, b: Int) -> Bool {
-  0 <= a < tasks.size
-    and 0 <= b < tasks.size
-    and (tasks[a].from, tasks[a].rounded_off, a) < (tasks[b].from, tasks[b].rounded_off, b)
+  0 <= a < tasks.size and 0 <= b < tasks.size and (tasks[a].from, a) < (tasks[b].from, b)
 }
 
 spec fn is_in_painting_order(tasks: [Task], order: [Size]) -> Bool {
@@ -82,7 +81,7 @@ spec fn is_fair_to(tasks: [Task], urgency: [u16], gap: Gap, stint: Stint, later:
 
 fn in_painting_order(tasks: [Task]) -> List<Size> {
   var order: List<Size> = List.filled_by(tasks.size, at => at)
-  order.sort_by(at => (tasks[at].from, tasks[at].rounded_off))
+  order.sort_by(at => tasks[at].from)
   order
 }
 
@@ -127,8 +126,8 @@ fn pausing_row(effort: Effort, first: Size, gaps: Int) -> Int {
 }
 
 // Whenever the drawing is free, it takes the most urgent task that may begin, and draws its rows
-// until a more urgent one may. Tasks that overlap are painted in the order of their first frames
-// before any rounding, and then as they were listed.
+// until a more urgent one may. Tasks that overlap are painted in the order of their starts, and
+// then as they were listed.
 pub fn plan(tasks: [Task], gap: Gap) -> Schedule {
   claim terminates
 

@@ -1,7 +1,12 @@
 // With a gap of 39, a frame has 1,500 gaps.
 fn task(from: u16, deadline: u16, left: geometry.X, right: geometry.X, gaps: Int = 100) -> Task {
   effort = Effort { rows: 1, setup: 0, per_row: gaps, ending: 0 }
-  Task { from, deadline, area: Area { left, top: 0, right, bottom: 0 }, effort }
+  Task {
+    from: Start { frame: from },
+    deadline,
+    area: Area { left, top: 0, right, bottom: 0 },
+    effort,
+  }
 }
 
 // It has one gap of setup, and then its rows, in the column `x`.
@@ -112,13 +117,13 @@ test "each task is done once, and none is painted before one that it covers" (
     for second in order[rank + 1..] {
       if tasks[first].area.left <= tasks[second].area.right
           and tasks[second].area.left <= tasks[first].area.right {
-        expect (tasks[first].from, first) < (tasks[second].from, second)
+        expect (tasks[first].from.frame, first) < (tasks[second].from.frame, second)
       }
     }
   }
 }
 
 test "tasks that were rounded down to one frame keep their order, however urgent the later is" {
-  over = Task { ..task(0, each(1, 9), 0, 5), rounded_off: 1 }
+  over = Task { ..task(0, each(1, 9), 0, 5), from: Start { frame: 0, rounded_off: 1 } }
   expect plan([over, task(0, 9, 5, 9)], 39).order() == [1, 0]
 }

@@ -55,7 +55,7 @@ pub fn expect_jobs_reported(job_text: Str, ran: CommandResult) {
     frame = (finish + 95_999) / 96_000
     lacked = seen.gaps.sum(gap => max(min(gap.end, finish) - max(gap.start, due), 0))
     rows.push(
-      "{job.name} {job.line} {job.from} {job.deadline} {frame} {if finish > due { "{lacked}" } else { "-" }}"
+      "{job.name} {job.line} {job.from.frame} {job.deadline} {frame} {if finish > due { "{lacked}" } else { "-" }}"
     )
     if finish > due {
       cycles = if lacked == 1 { "1 cycle" } else { "{lacked.with_commas()} cycles" }

@@ -46,7 +46,7 @@ pub fn expect_drawn_whole(run: Recording) {
   for job, painted in backlog.paints(seen, job_list) {
     expected = strokes(job_list[job].shape).map(((ink, at)) => Effect.paint(ink, u16(at)))
     expect painted.map(each => each.effect) == expected
-    expect painted.all(each => each.cycle > Int(job_list[job].from) * cycles_per_frame)
+    expect painted.all(each => each.cycle > Int(job_list[job].from.frame) * cycles_per_frame)
   }
 
   expect run.screens == backlog.frames(seen.signals, run.screens.size)

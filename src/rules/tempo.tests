@@ -3,7 +3,7 @@ import server/scenarios { read_file_bytes, run_command, write_file }
 import ../backlog { Voices, short_tune }
 import ../command { dark_pixels, printed, refused, report_rows, run_show, with_tool }
 import ../job_parser
-import ../jobs { Job }
+import ../jobs { Job, Start }
 import ../parade
 import ../program { Program }
 import ../recording { record }
@@ -187,7 +187,7 @@ test "at another tempo, jobs keep their places in the music, and leave the same 
   for at, job in run.built.job_list {
     expect (job.name, job.line, job.shape)
       == (written[at].name, written[at].line, written[at].shape)
-    expect 0 <= Int(written[at].from) * 200 - Int(job.from) * beats < beats
+    expect 0 <= Int(written[at].from.frame) * 200 - Int(job.from.frame) * beats < beats
     expect 0 <= Int(job.deadline) * beats - Int(written[at].deadline) * 200 < beats
   }
 
@@ -200,7 +200,7 @@ test "hurrying the generated lists brings jobs into one frame where their order 
   expect [0, 1, 2, 3, 4].any(seed => {
     job_text = backlog.job_text(u32(seed))
     hurried = program.build(short_tune(1, 200), job_parser.parse(job_text), 39, 500).job_list
-    as_listed = hurried.map(job => Job { ..job, rounded_off: 0 })
+    as_listed = hurried.map(job => Job { ..job, from: Start { frame: job.from.frame } })
     backlog.final_picture(as_listed) != backlog.final_picture(backlog.jobs_in(job_text))
   })
 }

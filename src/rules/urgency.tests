@@ -153,8 +153,9 @@ pub fn expect_run_as_planned(built: Program) {
   expect stints.map(stint => stint.start + leads[stint.task]) == seen.starts
 
   // The drawing looks at the clock 2 cycles into a gap.
-  ready_at =
-    job_list.map(job => seen.gaps.partition_point(gap => gap.start + 2 < Int(job.from) * 96_000))
+  ready_at = job_list.map(
+    job => seen.gaps.partition_point(gap => gap.start + 2 < Int(job.from.frame) * 96_000)
+  )
   urgency = urgencies(job_list)
   var waiting = List.filled_by(job_list.size, at => at), free = 0, paused: Int? = none
   for stint in stints {
@@ -224,7 +225,8 @@ pub fn expect_waits_one_row_at_most(job_text: Str, voices: Voices, gap: Gap) {
     var rows_waited = Set<(Int, Int)>()
     for other, signals in painted {
       if urgency[other] <= urgency[at] { continue }
-      first = signals.partition_point(signal => signal.cycle <= Int(job_list[at].from) * 96_000)
+      first =
+        signals.partition_point(signal => signal.cycle <= Int(job_list[at].from.frame) * 96_000)
       for signal in signals[first..] {
         if signal.cycle > finish { break }
         if signal.effect is :paint(_, pixel) {
