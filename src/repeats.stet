@@ -119,10 +119,16 @@ fn rounds_within(before: Int, after: Int, step: Int, times: Count) -> Int {
   (if step < 0 { before } else { after }) / step.abs() + 1
 }
 
+// The first round that's due after the frame `last`. It isn't found by trying each, since a short
+// list can ask for billions.
+pub fn Repeat.first_due_after(self, job: Job, last: Int) -> Int? {
+  in_time = if job.deadline > last { 0 } else { (last - job.deadline) / @interval + 1 }
+  if in_time < @times { in_time } else { none }
+}
+
 pub type Misfit = off_screen(round: Int) | overdue(round: Int)
 
-// The first round that can't be drawn. It isn't found by trying each, since a short list can ask
-// for billions.
+// The first round that can't be drawn. This isn't found by trying each either.
 pub fn Repeat.first_misfit(self, job: Job) -> Misfit? {
   require if @bounce is some(walls) { walls.holds(job.shape.area()) }
   claim match result {
@@ -143,7 +149,7 @@ pub fn Repeat.first_misfit(self, job: Job) -> Misfit? {
     )
   }
 
-  in_time = (isa.last_frame - Int(job.deadline)) / @interval + 1
+  in_time = @first_due_after(job, isa.last_frame) else @times
   if min(on_screen, in_time) >= @times { return none }
   if on_screen <= in_time { :off_screen(on_screen) } else { :overdue(in_time) }
 }

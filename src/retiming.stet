@@ -2,7 +2,7 @@
 // tempo.
 import ./isa { last_frame }
 import ./jobs { Job, Start }
-import ./repeats { Entry }
+import ./repeats { Entry, Repeat }
 import ./source { Mistake }
 import ./tune { Tempo }
 
@@ -48,8 +48,10 @@ pub proof fn keeps_order(retiming: Retiming, a: Job, b: Job) {
   claim (retiming.job(a).from < retiming.job(b).from) == (a.from.frame < b.from.frame)
 }
 
-// The first round that would be due after the last frame. A job that doesn't repeat has only round
-// 0. It isn't found by trying each, since a short list can ask for billions.
+// A job that doesn't repeat has only round 0.
+const once = Repeat { interval: 1, times: 1 }
+
+// The first round that would be due after the last frame.
 fn Retiming.first_overdue(self, entry: Entry) -> Int? {
   claim match result {
     none => @fits_until(entry, rounds(entry))
@@ -57,11 +59,7 @@ fn Retiming.first_overdue(self, entry: Entry) -> Int? {
       0 <= round < rounds(entry) and @fits_until(entry, round) and not @is_in_time(entry, round)
   }
 
-  frames_to_spare = last_frame * @played / @own - Int(entry.job.deadline)
-  if frames_to_spare < 0 { return 0 }
-  repeat = try entry.repeat
-  in_time = frames_to_spare / repeat.interval + 1
-  if in_time < repeat.times { in_time } else { none }
+  (entry.repeat else once).first_due_after(entry.job, last_frame * @played / @own)
 }
 
 pub fn Retiming.ensure_in_time(self, entries: [Entry]) {
