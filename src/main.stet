@@ -9,11 +9,11 @@ import ./performance
 import ./program { Program }
 import ./repeats { Entry }
 import ./report
-import ./retiming
+import ./retiming { Retiming }
 import ./sound_loop { Gap }
 import ./source { Mistake }
 import ./speaker
-import ./tune { Tempo }
+import ./tune { Tempo, Tune }
 import ./wav
 
 // Builds a program that plays a tune on a one-bit speaker while it draws, and runs it.
@@ -46,14 +46,25 @@ fn read_jobs(file: cli.File) -> List<Entry> {
   job_parser.parse(text) catch mistake { fail refusal(file, mistake) }
 }
 
+fn played_tune(text: Str, tempo: Tempo?) -> Tune {
+  claim if succeeds { result.tempo == (tempo else result.own_tempo) }
+
+  written = tune.parse(text)
+  written.at_tempo(tempo else written.tempo)
+}
+
+// If there are several mistakes, the order of these steps decides which is named.
 fn build(options: Options) -> Program {
   text = io.read_text(options.tune_file.path())
   entries = if options.jobs_file is some(file) { read_jobs(file) } else { List<Entry>() }
-  program.build(tune.parse(text), entries, options.gap, options.tempo) catch e {
+  song = played_tune(text, options.tempo) catch mistake { fail refusal(options.tune_file, mistake) }
+  if options.jobs_file is some(file) {
+    Retiming(song).ensure_in_time(entries) catch mistake { fail refusal(file, mistake) }
+  }
+
+  program.build(song, entries, options.gap) catch e {
     fail match e {
       Mistake(mistake) => refusal(options.tune_file, mistake)
-      retiming.Overdue(overdue) =>
-        refusal(options.jobs_file else panic("a job came from a file"), overdue.mistake)
       program.TooLarge(_) => Refusal {
         message: "the program doesn't fit in a cartridge of {program.rom_limit} bytes",
       }

@@ -14,7 +14,7 @@ import ./score { Cue }
 import ./slots
 import ./sound_loop { Gap }
 import ./timing { Pace }
-import ./tune { Tempo, Tune }
+import ./tune { Tune }
 import ./weaver
 
 pub const rom_limit = 65_536
@@ -124,23 +124,18 @@ fn all_jobs(rom: [u8], entries: [Entry], retiming: Retiming) -> List<Job> {
   entries.flat_map(entry => entry.jobs()).map(job => retiming.job(job))
 }
 
-// The show is played at `tempo`, or else at the tune's own.
-pub fn build(written: Tune, entries: [Entry], gap: Gap, tempo: Tempo? = none) -> Program {
-  claim if succeeds {
-    result.song.tempo == (tempo else written.tempo) and result.song.voices == written.voices
-  }
+// The jobs are moved from the song's own tempo to the one that it's played at.
+pub fn build(song: Tune, entries: [Entry], gap: Gap) -> Program {
+  proved require Retiming(song).fits(entries)
+  claim if succeeds { result.song == song }
 
   // However long the show, nothing drifts from the music that's played.
   spec as_written = entries.flat_map(entry => entry.jobs())
   claim if succeeds {
     result.job_list.size == as_written.size and every at, job in result.job_list {
-      Retiming { own: written.tempo, played: result.song.tempo }.keeps_place(as_written[at], job)
+      Retiming { own: song.own_tempo, played: song.tempo }.keeps_place(as_written[at], job)
     }
   }
-
-  song = written.at_tempo(tempo else written.tempo)
-  retiming = Retiming { own: written.tempo, played: song.tempo }
-  retiming.ensure_in_time(entries)
 
   pace = sound_loop.pace(song.voices.size, gap)
   var cues = song.voices.map(voice => score.cues(voice, song.tempo, pace.period))
@@ -153,7 +148,7 @@ pub fn build(written: Tune, entries: [Entry], gap: Gap, tempo: Tempo? = none) ->
     sound_loop.add_voice(edit rom, edit registers, voice, tones, score.first_counter(voice_cues))
   }
 
-  job_list = all_jobs(rom, entries, retiming)
+  job_list = all_jobs(rom, entries, Retiming(song))
   Compiled { plan, code, call_table } = compile_jobs(edit rom, job_list, gap)
   if not call_table.is_empty() { registers[arguments.cursor] = append(edit rom, call_table) }
 

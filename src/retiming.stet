@@ -4,13 +4,12 @@ import ./isa { last_frame }
 import ./jobs { Job, Start }
 import ./repeats { Entry, Repeat }
 import ./source { Mistake }
-import ./tune { Tempo }
+import ./tune { Tempo, Tune }
 
 // The jobs were written for the tune's `own` tempo.
 pub data Retiming { own: Tempo, played: Tempo }
 
-// A job in the list would be due after the last frame.
-pub data Overdue { mistake: Mistake }
+pub fn Retiming.new(song: Tune) -> Retiming { Retiming { own: song.own_tempo, played: song.tempo } }
 
 // `job` may begin less than a frame before its place in the music, and is due less than a frame
 // after its deadline's. A frame times its tempo is a place in the music.
@@ -28,6 +27,10 @@ spec fn Retiming.fits_until(self, entry: Entry, end: Int) -> Bool {
 }
 
 spec fn rounds(entry: Entry) -> Int { entry.repeat?.times else 1 }
+
+pub spec fn Retiming.fits(self, entries: [Entry]) -> Bool {
+  every entry in entries { @fits_until(entry, rounds(entry)) }
+}
 
 pub fn Retiming.job(self, written: Job) -> Job {
   claim @keeps_place(written, result)
@@ -63,16 +66,14 @@ fn Retiming.first_overdue(self, entry: Entry) -> Int? {
 }
 
 pub fn Retiming.ensure_in_time(self, entries: [Entry]) {
-  claim succeeds == every entry in entries { @fits_until(entry, rounds(entry)) }
+  claim succeeds == @fits(entries)
 
   for entry in entries {
     round = @first_overdue(entry) else continue
     name = if entry.repeat is none { entry.job.name } else { repeats.round_name(entry.job, round) }
-    fail Overdue {
-      mistake: Mistake {
-        line: entry.job.line,
-        message: "at tempo {@played}, {name} is due after frame {last_frame}",
-      },
+    fail Mistake {
+      line: entry.job.line,
+      message: "at tempo {@played}, {name} is due after frame {last_frame}",
     }
   }
 }

@@ -13,7 +13,7 @@ fn frames(retiming: Retiming, text: Str) -> List<Text> {
 
 fn mistake_in(retiming: Retiming, text: Str) -> Text {
   entries = job_parser.parse(text) catch _ { panic("it's right as it's written") }
-  retiming.ensure_in_time(entries) catch e { return "{e.mistake.line else 0}: {e.mistake.message}" }
+  retiming.ensure_in_time(entries) catch e { return "{e.line else 0}: {e.message}" }
   "none"
 }
 

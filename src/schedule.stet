@@ -15,9 +15,9 @@ pub data Stint { task: Size, rows: Rows, start: Int, end: Int }
 // The last of the stints ends within `gaps` gaps of the start.
 pub data Schedule { stints: List<Stint>, gaps: Int }
 
-// The first gap whose first instruction finds that the start's frame has been shown.
-fn first_gap(from: Start, gap: Gap) -> Int {
-  (Int(from.frame) * cycles_per_frame - update_cycles - Op.reached(0, 0).cycles()).ceil_div(
+// The first gap whose first instruction finds that the frame has been shown.
+fn first_gap(frame: u16, gap: Gap) -> Int {
+  (Int(frame) * cycles_per_frame - update_cycles - Op.reached(0, 0).cycles()).ceil_div(
     slot_cycles(gap)
   )
 }
@@ -76,7 +76,7 @@ spec fn is_fair_to(tasks: [Task], urgency: [u16], gap: Gap, stint: Stint, later:
   }
 
   urgency[stint.task] <= urgency[later]
-    or gives_way(stint, tasks[stint.task].effort, first_gap(tasks[later].from, gap))
+    or gives_way(stint, tasks[stint.task].effort, first_gap(tasks[later].from.frame, gap))
 }
 
 fn in_painting_order(tasks: [Task]) -> List<Size> {
@@ -212,8 +212,8 @@ pub fn plan(tasks: [Task], gap: Gap) -> Schedule {
 
     decreases tasks.sum(task => task.effort.rows) - rows_drawn.sum()
 
-    now = max(free, first_gap(tasks[earliest].from, gap))
-    ready = waiting.partition_point(at => first_gap(tasks[at].from, gap) <= now)
+    now = max(free, first_gap(tasks[earliest].from.frame, gap))
+    ready = waiting.partition_point(at => first_gap(tasks[at].from.frame, gap) <= now)
     choice = waiting[..ready].find_min_by(at => urgency[at]) else panic("the earliest is ready")
     next = waiting[choice]
     effort = tasks[next].effort
@@ -221,7 +221,7 @@ pub fn plan(tasks: [Task], gap: Gap) -> Schedule {
     // If the drawing has gaps to spare, it gets a task's lead out of the way in them.
     start = max(free, now - effort.lead)
     end = if waiting[ready..].first_where(at => urgency[at] < urgency[next]) is some(rival) {
-      pausing_row(effort, rows_drawn[next], first_gap(tasks[rival].from, gap) - start)
+      pausing_row(effort, rows_drawn[next], first_gap(tasks[rival].from.frame, gap) - start)
     } else {
       effort.rows
     }

@@ -16,7 +16,13 @@ pub type Pulse = Int where 1 <= it <= 50
 pub data Note { name: Text, key: Int, start: Int, end: Int, line: Int }
 
 pub data Voice { name: Text, pulse: Pulse, notes: List<Note> = [], steps: Int = 0 }
-pub data Tune { tempo: Tempo, voices: List<Voice> }
+
+// It's played at `tempo`. Its jobs were written for `own_tempo`, which its file gave.
+pub data Tune { tempo: Tempo, own_tempo: Tempo, voices: List<Voice> }
+
+pub fn Tune.new(tempo: Tempo, take voices: List<Voice>) -> Tune {
+  Tune { tempo, own_tempo: tempo, voices }
+}
 
 pub fn Note.hz(self) -> F64 { 440.0 * (F64(@key) / 12.0).exp2() }
 
@@ -35,8 +41,11 @@ fn Tune.ensure_in_time(self, subject: Str) {
   }
 }
 
-// The tune as it would be if its file gave this tempo.
 pub fn Tune.at_tempo(self, tempo: Tempo) -> Tune {
+  claim if succeeds {
+    result.tempo == tempo and result.own_tempo == @own_tempo and result.voices == @voices
+  }
+
   played = Tune { ..self, tempo }
   played.ensure_in_time("at tempo {tempo}, the tune")
   played
@@ -93,6 +102,8 @@ fn add_voice(edit voices: List<Voice>, line: Line) {
 }
 
 pub fn parse(text: Str) -> Tune {
+  claim if succeeds { result.own_tempo == result.tempo }
+
   var tempo: Tempo? = none, voices = List<Voice>()
   for line in source.lines(text) {
     match line.words[0] {
@@ -116,7 +127,7 @@ pub fn parse(text: Str) -> Tune {
     fail Mistake { line: none, message: "the tune has no voices" }
   }
 
-  tune = Tune { tempo: tempo else 120, voices }
+  tune = Tune(tempo else 120, voices)
   tune.ensure_in_time("the tune")
   tune
 }

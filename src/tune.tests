@@ -46,7 +46,8 @@ test "at another tempo, a tune is what its file would be with that tempo" (
   beats: Tempo,
 ) {
   notes = "voice a 50\nvoice b 12\na C4 - . E4\nb F#2"
-  expect parse("tempo {own}\n{notes}").at_tempo(beats) == parse("tempo {beats}\n{notes}")
+  expect parse("tempo {own}\n{notes}").at_tempo(beats)
+    == Tune { ..parse("tempo {beats}\n{notes}"), own_tempo: own }
 }
 
 test "a tune has to end by the last frame at the tempo that's played" {

@@ -218,7 +218,7 @@ fn any_unison(edit rng: Rng, round_rest: Int?) -> (Stage, Tune) {
     voices.push(stage.voice(edit rng, key, rng.between(0, 2), rng.between(3, 5)))
   }
 
-  (stage, Tune { tempo: stage.tempo, voices })
+  (stage, Tune(stage.tempo, voices))
 }
 
 // The pitch that a note's counter gives it.
@@ -313,7 +313,7 @@ fn any_overtone(edit rng: Rng, round_rest: Int?) -> (Stage, Tune) {
   }
 
   rng.shuffle(edit voices)
-  (stage, Tune { tempo: stage.tempo, voices })
+  (stage, Tune(stage.tempo, voices))
 }
 
 // Takes out the cone's springing back. That follows the start of a low note with a thump, which a
@@ -361,7 +361,7 @@ test "so does one that comes in on the overtones of several" {
   }
 
   rng.shuffle(edit voices)
-  expect_highest_heard(stage, Tune { tempo: stage.tempo, voices })
+  expect_highest_heard(stage, Tune(stage.tempo, voices))
 }
 
 test "notes on overtones keep their pitches, pulses, starts and ends, and the program's size" {
@@ -401,7 +401,7 @@ test "a faint note is heard on an overtone that soon drifts from it" {
   key = each(-2..=14)
   lead = Voice { ..stage.voice(edit rng, key, 0, 1), pulse: 1 }
   bass = Voice { ..stage.voice(edit rng, key - semitones_up_to(7), 0, 1), pulse: 50 }
-  expect_highest_heard(stage, Tune { tempo: stage.tempo, voices: [lead, bass] })
+  expect_highest_heard(stage, Tune(stage.tempo, [lead, bass]))
 }
 
 test "in a chord, an overtone that drifts quickly doesn't outweigh one that lasts" {

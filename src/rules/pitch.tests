@@ -61,9 +61,7 @@ type Key = Int where -58 <= it <= 63  // From Cb0 to B#9
 fn expect_heard_or_refused(key: Key, voices: Voices, pulse: tune.Pulse, gap: Gap) {
   var band = List.filled(voices, tune.Voice { name: "v", pulse, steps: 1 })
   band[0].notes.push(tune.Note { name: "n", key, start: 0, end: 1, line: 1 })
-  run = record(program.build(tune.Tune { tempo: 30, voices: band }, [], gap)) catch Mistake(_) {
-    return
-  }
+  run = record(program.build(tune.Tune(30, band), [], gap)) catch Mistake(_) { return }
 
   reported = run.outcome.readings[0][0].hz() else panic("the note is long enough")
 

@@ -182,7 +182,9 @@ test "at another tempo, jobs keep their places in the music, and leave the same 
 ) {
   job_text = any_list(seed)
   written = backlog.jobs_in(job_text)
-  run = record(program.build(short_tune(voices, 200), job_parser.parse(job_text), gap, beats))
+  run = record(
+    program.build(short_tune(voices, 200).at_tempo(beats), job_parser.parse(job_text), gap)
+  )
   expect run.built.job_list.size == written.size
   for at, job in run.built.job_list {
     expect (job.name, job.line, job.shape)
@@ -199,7 +201,8 @@ test "at another tempo, jobs keep their places in the music, and leave the same 
 test "hurrying the generated lists brings jobs into one frame where their order matters" {
   expect [0, 1, 2, 3, 4].any(seed => {
     job_text = backlog.job_text(u32(seed))
-    hurried = program.build(short_tune(1, 200), job_parser.parse(job_text), 39, 500).job_list
+    hurried =
+      program.build(short_tune(1, 200).at_tempo(500), job_parser.parse(job_text), 39).job_list
     as_listed = hurried.map(job => Job { ..job, from: Start { frame: job.from.frame } })
     backlog.final_picture(as_listed) != backlog.final_picture(backlog.jobs_in(job_text))
   })
@@ -213,10 +216,9 @@ test "at another tempo, the tune sounds as it would if its file gave that one" (
 ) {
   run = record(
     program.build(
-      short_tune(voices, 200),
+      short_tune(voices, 200).at_tempo(beats),
       job_parser.parse(parade.generate(seed).repeating),
       gap,
-      beats,
     )
   )
   alone = record(program.build(short_tune(voices, beats), [], gap))
@@ -226,7 +228,7 @@ test "at another tempo, the tune sounds as it would if its file gave that one" (
 
 test "a tune's own tempo builds the same program" (seed: u32, beats: Beats, gap: Gap) {
   job_text = any_list(seed)
-  built = program.build(short_tune(2, beats), job_parser.parse(job_text), gap, beats)
+  built = program.build(short_tune(2, beats).at_tempo(beats), job_parser.parse(job_text), gap)
   expect built.job_list == backlog.jobs_in(job_text)
   expect built == program.build(short_tune(2, beats), job_parser.parse(job_text), gap)
 }
