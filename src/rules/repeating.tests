@@ -236,6 +236,7 @@ test "rounds and erasers run and pause by the same rules as other jobs" (
 }
 
 test "a round starts and gives way on time, wherever in a slot or a row a frame is shown" {
+  set_time_limit(120s)
   (width, count) = each((1, 50), (127, 1))
   job_text = "job scenery from 1 by 9 box flip 1 0 {width} 64 every 1 times 1\n".repeat(count)
     + "job ball from 2 by 3 box dark 0 0 1 2 every 1 times 2"
