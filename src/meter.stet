@@ -1,7 +1,7 @@
 // Measures each note's pitch from the speaker alone, by timing the starts of its waves. It knows
 // whose turn it is and when each note is due, but not the step that the voice was given.
 import ./isa { clock_hz }
-import ./score { Cue }
+import ./steering { Played }
 
 // The cycles at which a note's first and last waves began, and how many waves began.
 pub type Reading { first: Int = 0, last: Int = 0, waves: Int = 0 }
@@ -13,15 +13,20 @@ pub fn Reading.hz(self) -> F64? {
 
 pub fn cents(hz: F64, wanted_hz: F64) -> F64 { 1200.0 * (hz / wanted_hz).log2() }
 
-// `current` is the first of the cues that hasn't ended.
-type Channel { cues: List<Cue>, readings: List<Reading>, current: Size = 0, is_on: Bool = false }
+// `current` is the first of the notes that hasn't ended.
+type Channel {
+  notes: List<Played>,
+  readings: List<Reading>,
+  current: Size = 0,
+  is_on: Bool = false,
+}
 
 pub type Meter { period: Int, channels: List<Channel> }
 
-pub fn Meter.new(cues: [List<Cue>], period: u16) -> Meter {
+pub fn Meter.new(notes: [List<Played>], period: u16) -> Meter {
   Meter {
     period,
-    channels: cues.map(own => Channel { cues: own, readings: List.filled(own.size, Reading {}) }),
+    channels: notes.map(own => Channel { notes: own, readings: List.filled(own.size, Reading {}) }),
   }
 }
 
@@ -31,10 +36,12 @@ pub fn Meter.hear(edit self, cycle: Int, is_on: Bool) {
   was_on = replace(edit channel.is_on, is_on)
   if was_on or not is_on { return }
 
-  while channel.cues.get(channel.current) is some(cue) and cue.end <= pass { channel.current += 1 }
+  while channel.notes.get(channel.current) is some(note) and note.cue.end <= pass {
+    channel.current += 1
+  }
 
   // A note may start partway through a wave, so an edge in its first pass says nothing.
-  if channel.cues.get(channel.current) is some(cue) and cue.onset() < pass {
+  if channel.notes.get(channel.current) is some(note) and note.onset() < pass {
     edit reading = channel.readings[channel.current]
     if reading.waves == 0 { reading.first = cycle }
     reading.last = cycle
@@ -42,5 +49,5 @@ pub fn Meter.hear(edit self, cycle: Int, is_on: Bool) {
   }
 }
 
-// For each voice, a reading for each of its cues.
+// For each voice, a reading for each of its notes.
 pub fn Meter.readings(self) -> List<List<Reading>> { @channels.map(channel => channel.readings) }

@@ -10,7 +10,7 @@ import ./sound_loop
 import ./speaker { Speaker }
 
 pub data Outcome {
-  readings: List<List<Reading>> = [],  // For each of the program's cues
+  readings: List<List<Reading>> = [],  // For each of the program's notes
   finishes: List<Size> = [],           // The cycle at which each job was done
 }
 
@@ -34,7 +34,7 @@ pub fn play<E>(built: Program, present: fn(Screen, [i16]) fails E) -> Outcome {
   claim if succeeds { result.is_of(built) }
 
   var computer = built.power_on(), signals = List<Signal>()
-  var cone = Speaker(), pitch_meter = Meter(built.cues, built.pace.period), canvas = Screen {}
+  var cone = Speaker(), pitch_meter = Meter(built.notes, built.pace.period), canvas = Screen {}
   var finishes: List<Size?> = List.filled(built.job_list.size, none)
   for frame in 0..built.frames {
     invariant computer.rom == built.rom and are_real(built.rom, signals, finishes)

@@ -4,8 +4,14 @@
 import math { tau }
 import ./isa { clock_hz }
 import ./score { Cue, counter_range }
+import ./steering { Aim, Played }
 
+// Waves that are all within this much of each other only add, whichever of them stops first.
 const quarter_wave = counter_range / 4
+
+// Two notes that miss one aim by this much, one each way, are still within a quarter of each other.
+// It's also the most that a rest of 16,384 passes can miss by, so only a rounder one needs mending.
+const near_enough = quarter_wave / 2
 
 // A meeting's opening is its first tenth of a second, and this is that in cycles.
 const opening = clock_hz / 10
@@ -47,13 +53,7 @@ fn overtone_at(low_step: Int, high_step: Int, period: u16) -> Overtone? {
 // half of a narrow pulse on a square wave's seventh overtone.
 fn Overtone.head_start(self) -> Int { (@drift / 4).clamp(-quarter_wave, quarter_wave) }
 
-// The phase that a note should begin at. A miss within `close` isn't worth mending, and one beyond
-// `slack` has to be.
-data Aim { phase: u16, close: Int = quarter_wave / 2, slack: Int = quarter_wave }
-
-fn Aim.miss(self, phase: u16) -> Int { signed(Int(phase) - @phase).abs() }
-
-// Waves that are all within a quarter of each other only add, whichever of them stops first.
+// Aims at the middle of the waves, and has to stay within a quarter of them all.
 fn in_unison(cue: Cue, same: [Wave]) -> Aim {
   var behind = 0, ahead = 0
   for wave in same {
@@ -63,6 +63,7 @@ fn in_unison(cue: Cue, same: [Wave]) -> Aim {
 
   Aim {
     phase: u16.wrap(same[0].angle + (behind + ahead) / 2 + cue.width / 2),
+    close: near_enough,
     slack: quarter_wave - (ahead - behind) / 2,
   }
 }
@@ -84,7 +85,7 @@ fn on_overtones(cue: Cue, held: [Wave], period: u16) -> Aim? {
 
   if total < harmless * strength(cue.width, 1) { return none }
   angle = (up.atan2(across) / radians(1)).round().to_int() else panic("it's within a wave")
-  Aim { phase: u16.wrap(angle + cue.width / 2) }
+  Aim { phase: u16.wrap(angle + cue.width / 2), close: near_enough, slack: quarter_wave }
 }
 
 // Serves the higher note that's weakest beside the overtone that it lies on. `widths` are those of
@@ -99,13 +100,17 @@ fn under_notes(cue: Cue, widths: [u16], held: [Wave], period: u16) -> Aim? {
   (wave, overtone, share) = try met.max_by(((_, _, each)) => each)
   if share < harmless { return none }
 
-  // Several phases give the overtone this angle. The last is past the pulse, which suits `steer`.
+  // Several phases give the overtone this angle. The last is past the pulse, where a lent pass
+  // isn't missed.
   multiple = overtone.multiple
   flip = if widths.sum(width => strength(width, multiple)) < 0.0 { counter_range / 2 } else { 0 }
   angle = u16.wrap(wave.angle - overtone.head_start() + flip + multiple * cue.width / 2)
   Aim {
     phase: u16((angle + (multiple - 1) * counter_range) / multiple),
-    close: quarter_wave / 8 / multiple,  // The overtone multiplies a miss, in each of those voices.
+    // The overtone multiplies a miss. Up to three voices may play this note, each following the
+    // last with a miss of its own, so a quarter as much apiece keeps their overtones near enough.
+    close: near_enough / 4 / multiple,
+    slack: quarter_wave,
   }
 }
 
@@ -120,50 +125,16 @@ fn aim_for(cue: Cue, widths: [u16], held: [Wave], period: u16) -> Aim? {
   Aim { ..unison, close: under?.close else unison.close }
 }
 
-// The nearest to `phase` that the rest before a note can take it.
-fn within_reach(before: Cue, cue: Cue, phase: u16) -> u16 {
-  passes = score.steering_passes(before, cue)
-  unmoved = before.counter_in(before.end - 1) +% cue.step
-  unmoved +% passes *% score.step_toward(phase -% unmoved, passes)
-}
-
-// Returns the phase that a note gets for its aim, after `before`.
-//
-// A rest that's a multiple of a large power of 2 may have nothing near the aim within reach. With
-// the note's first pass as well, it can reach any phase. That pass is then silent, so it's lent for
-// a phase in the pulse only if nothing else is within the slack.
-fn steer(before: Cue, cue: Cue, aim: Aim) -> Cue {
-  unaided = within_reach(before, cue, aim.phase)
-  if aim.miss(unaided) <= aim.close { return Cue { ..cue, phase: unaided } }
-
-  silent = if aim.phase < cue.width / 2 { u16.max_value() } else { max(aim.phase, cue.width) }
-  nearer = if aim.miss(silent) < aim.miss(unaided) { silent } else { unaided }
-  phase = if aim.miss(nearer) <= aim.slack { nearer } else { aim.phase }
-  Cue { ..cue, phase, lends_pass: phase != unaided }
-}
-
-// `before` is the voice's previous note. Its first can begin anywhere, as the header sets its
-// counter.
-fn placed(cue: Cue, before: Cue?, aim: Aim?) -> Cue {
-  match (before, aim) {
-    (none, none) => cue
-    (none, some(wanted)) => Cue { ..cue, phase: wanted.phase }
-    (some(last), some(wanted)) => steer(last, cue, wanted)
-
-    // A note that meets no other goes back toward the phase that it would have alone.
-    (some(last), none) => Cue { ..cue, phase: within_reach(last, cue, cue.phase) }
-  }
-}
-
-// The notes that are held as `cue` begins in `voice`, given each voice's latest.
-fn held_at(cue: Cue, voice: Int, latest: [Cue?]) -> List<Wave> {
+// The notes that are held as `cue` begins in `voice`, given those that each voice has begun.
+fn held_at(cue: Cue, voice: Int, played: [List<Played>]) -> List<Wave> {
   var held = List<Wave>()
-  for other, note in latest {
-    if note is some(sounding) and sounding.end > cue.start {
+  for other, own in played {
+    if own.last() is some(latest) and latest.cue.end > cue.start {
+      (step, width) = (latest.cue.step, latest.cue.width)
+
       // The voices take turns, so each is heard a little later than the one before.
-      lead = Int(sounding.step) * (voice - other) / latest.size
-      angle = Int(sounding.counter_in(cue.start)) + lead - sounding.width / 2
-      held.push(Wave { step: sounding.step, width: sounding.width, angle })
+      lead = Int(step) * (voice - other) / played.size
+      held.push(Wave { step, width, angle: Int(latest.counter_in(cue.start)) + lead - width / 2 })
     }
   }
 
@@ -178,34 +149,44 @@ fn widths_with(cue: Cue, cues: [List<Cue>]) -> List<u16> {
   })
 }
 
-spec fn is_same_note(a: Cue, b: Cue) -> Bool {
-  (a.note, a.start, a.end, a.step, a.width) == (b.note, b.start, b.end, b.step, b.width)
+// The voice whose next note comes first, if any has one left. Notes that begin together are taken
+// from the lowest and the loudest.
+fn next_voice(cues: [List<Cue>], played: [List<Played>]) -> Int? {
+  require played.size == cues.size
+  claim if result is none {
+    every voice, own in cues { played[voice].size >= own.size }
+  }
+
+  var first: (Int, u16, Int, Int)? = none
+  for voice, own in cues {
+    cue = own.get(played[voice].size) else continue
+    turn = (cue.start, cue.step, -Int(cue.width), voice)
+    first = min(first else turn, turn)
+  }
+
+  (_, _, _, voice) = try first
+  voice
 }
 
-// Gives each note its phase. Notes that begin together are taken from the lowest and the loudest,
-// and each fits in with those that were taken before it.
-pub fn align(edit cues: [List<Cue>], period: u16) {
-  claim cues.size == old cues.size
-  claim every voice, own in cues {
-    own.size == (old cues)[voice].size
-      and every index, cue in own { is_same_note(cue, (old cues)[voice][index]) }
+// Gives each note its phase, to fit in with the notes that were taken before it.
+pub fn align(cues: [List<Cue>], period: u16) -> List<List<Played>> {
+  claim result.size == cues.size
+  claim every voice, own in result {
+    own.size == cues[voice].size and every index, note in own { note.cue == cues[voice][index] }
   }
 
-  var order = List<(Int, Int)>()
-  for voice, own in cues {
-    order.append(List.filled_by(own.size, index => (voice, index)))
+  var played = List.filled(cues.size, List<Played>())
+  while next_voice(cues, played) is some(voice) {
+    invariant played.size == cues.size
+    invariant every at, own in played {
+      own.size <= cues[at].size and every index, note in own { note.cue == cues[at][index] }
+    }
+
+    cue = cues[voice][played[voice].size]
+    aim = aim_for(cue, widths_with(cue, cues), held_at(cue, voice, played), period)
+    note = steering.steer(played[voice].last(), cue, aim)
+    played[voice].push(note)
   }
 
-  order.sort_by(((voice, index)) => {
-    cue = cues[voice][index]
-    (cue.start, cue.step, -Int(cue.width))
-  })
-
-  var latest: List<Cue?> = List.filled(cues.size, none)
-  for (voice, index) in order {
-    widths = widths_with(cues[voice][index], cues)
-    edit cue = cues[voice][index]
-    cue = placed(cue, latest[voice], aim_for(cue, widths, held_at(cue, voice, latest), period))
-    latest[voice] = cue
-  }
+  played
 }

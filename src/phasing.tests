@@ -6,14 +6,13 @@ fn cue(start: Int, end: Int, step: u16, width: u16) -> Cue {
 
 // The voices come in one by one on a square wave, each after a rest of 32,768 passes. `left` is
 // where the note before that leaves each one's counter.
-fn joining(left: [Int]) -> List<Cue> {
-  var cues: List<List<Cue>> = List.filled_by(left.size, voice => {
-    before = Cue { ..cue(2 * voice, 2 * voice + 1, 100, 655), phase: u16(left[voice]) }
+fn joining(left: [Int]) -> List<Played> {
+  cues: List<List<Cue>> = List.filled_by(left.size, voice => {
+    before = Cue { ..cue(2 * voice, 2 * voice + 1, 100, 655), phase_alone: u16(left[voice]) }
     [before, cue(before.end + 32_768, 40_000, 1200, 32_768)]
   })
 
-  align(edit cues, 256)
-  cues.map(own => own[1])
+  align(cues, 256).map(own => own[1])
 }
 
 test "after the roundest rests, voices on one note are still within a quarter of a wave" {
@@ -27,8 +26,8 @@ test "after the roundest rests, voices on one note are still within a quarter of
       }
 
       // Only a third or a fourth voice ever loses its first pass.
-      expect voices[..2].all(note => note.onset() == note.start)
-      clipped += voices.count(note => note.onset() > note.start)
+      expect voices[..2].all(note => note.onset() == note.cue.start)
+      clipped += voices.count(note => note.onset() > note.cue.start)
     }
   }
 

@@ -10,9 +10,10 @@ import ./phasing
 import ./repeats { Entry }
 import ./retiming { Retiming }
 import ./schedule { Schedule, Task }
-import ./score { Cue }
+import ./score
 import ./slots
 import ./sound_loop { Gap }
+import ./steering { Played }
 import ./timing { Pace }
 import ./tune { Tune }
 import ./weaver
@@ -28,8 +29,8 @@ pub data Program {
   rom: List<u8>,
   pace: Pace,
   plan: Schedule,
-  cues: List<List<Cue>>,  // For each voice
-  frames: Int,            // Enough to hear the whole tune, and to see every job finished
+  notes: List<List<Played>>,  // For each voice
+  frames: Int,                // Enough to hear the whole tune, and to see every job finished
 } where pace.update == sound_loop.update_cycles and pace.gap == gap
 
 fn ensure_room(rom: [u8], more: Int) {
@@ -138,14 +139,14 @@ pub fn build(song: Tune, entries: [Entry], gap: Gap) -> Program {
   }
 
   pace = sound_loop.pace(song.voices.size, gap)
-  var cues = song.voices.map(voice => score.cues(voice, song.tempo, pace.period))
-  phasing.align(edit cues, pace.period)
+  cues = song.voices.map(voice => score.cues(voice, song.tempo, pace.period))
+  notes = phasing.align(cues, pace.period)
 
   var rom = List.filled(cpu.header_size, u8(0)), registers = [u16(0); isa.register_count]
-  for voice, voice_cues in cues {
-    tones = score.tones(voice_cues)
+  for voice, own in notes {
+    tones = steering.tones(own)
     ensure_room(rom, tones.size * sound_loop.tone_size)
-    sound_loop.add_voice(edit rom, edit registers, voice, tones, score.first_counter(voice_cues))
+    sound_loop.add_voice(edit rom, edit registers, voice, tones, steering.first_counter(own))
   }
 
   job_list = all_jobs(rom, entries, Retiming(song))
@@ -161,7 +162,16 @@ pub fn build(song: Tune, entries: [Entry], gap: Gap) -> Program {
 
   rom[..cpu.header_size].copy_from(cpu.header(u16(sound_start), u16(drawing_start), registers))
   last_drawn = (plan.gaps * sound_loop.slot_cycles(gap)).ceil_div(cycles_per_frame)
-  Program { song, job_list, gap, rom, pace, plan, cues, frames: max(song.frames(), last_drawn + 1) }
+  Program {
+    song,
+    job_list,
+    gap,
+    rom,
+    pace,
+    plan,
+    notes,
+    frames: max(song.frames(), last_drawn + 1),
+  }
 }
 
 // Every program is checked here before it runs, so a slip in the padding can't sour a note.

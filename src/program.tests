@@ -34,10 +34,11 @@ test "the speaker follows a plain model of the voices, to the cycle" (parts: Ban
   passes = 5 * 72_000 / Int(built.pace.period)
   var expected = List<Signal>()
   for pass in 0..passes {
-    for voice, cues in built.cues {
+    for voice, own in built.notes {
       var is_on = false
-      if cues.first_where(cue => cue.start <= pass < cue.end) is some(cue) {
-        is_on = (cue.phase + (pass - cue.start) * cue.step) % 65_536 < cue.width
+      if own.first_where(each => each.cue.start <= pass < each.cue.end) is some(note) {
+        cue = note.cue
+        is_on = (note.phase + (pass - cue.start) * cue.step) % 65_536 < cue.width
       }
 
       expected.push(Signal {
@@ -51,9 +52,9 @@ test "the speaker follows a plain model of the voices, to the cycle" (parts: Ban
 }
 
 test "a lone voice's counter starts at 0, and moves only in its notes" (part: Part, gap: Gap) {
-  cues = build(quick_tune([part]), [], gap).cues[0]
-  expect score.first_counter(cues) == 0
-  expect score.tones(cues).all(tone => tone.width > 0 or tone.step == 0)
+  notes = build(quick_tune([part]), [], gap).notes[0]
+  expect steering.first_counter(notes) == 0
+  expect steering.tones(notes).all(tone => tone.width > 0 or tone.step == 0)
 }
 
 // Each instruction of the sound loop, by its distance from the loop's start.
@@ -84,7 +85,7 @@ fn expect_same_music(parts: Band, entries: [Entry], gap: Gap) {
 
   // By this time, each voice has loaded its last rest, which leads only to itself.
   loads = tracer.run(alone.rom, 5 * 72_000).loads
-  expect loads.is_empty() == alone.cues.all(cues => cues.is_empty())
+  expect loads.is_empty() == alone.notes.all(own => own.is_empty())
   for address in loads { expect woven.rom.le16(address) == alone.rom.le16(address) }
 }
 
@@ -110,7 +111,7 @@ test "a tune's cartridges have the same music, however the jobs repeat" (
 
 test "a note that outlasts its timer goes on without a break" {
   built = build(tune.parse("tempo 20\nvoice v 50\nv A4"), [], 16)
-  cue = built.cues[0][0]
+  cue = built.notes[0][0].cue
   expect cue.end > 65_535
   for pass, signal in signals_of(built, cue.end) {
     expect signal.effect == :speaker((pass + 1) * cue.step % 65_536 < 32_768)

@@ -8,19 +8,23 @@ import ./machine
 import ./meter
 import ./performance { Outcome }
 import ./program { Program }
-import ./score { Cue }
+import ./tune { Note }
 
 // `hz` is none if the note was too short to measure.
-data Heard { voice: Text, cue: Cue, hz: F64? }
+data Heard { voice: Text, note: Note, hz: F64? }
 
-fn Heard.cents(self) -> F64? { meter.cents(try @hz, @cue.note.hz()) }
+fn Heard.cents(self) -> F64? { meter.cents(try @hz, @note.hz()) }
 
 fn notes_heard(built: Program, outcome: Outcome) -> List<Heard> {
   var heard = List<Heard>()
-  for voice, cues in built.cues {
+  for voice, own in built.notes {
     name = printf.replace_control_chars(built.song.voices[voice].name)
-    for index, cue in cues {
-      heard.push(Heard { voice: name, cue, hz: outcome.readings[voice][index].hz() })
+    for index, played in own {
+      heard.push(Heard {
+        voice: name,
+        note: played.cue.note,
+        hz: outcome.readings[voice][index].hz(),
+      })
     }
   }
 
@@ -35,18 +39,18 @@ fn loop_summary(built: Program) -> Text {
   seconds = (F64(built.frames) / F64(frames_per_second)).to_fixed(2)
   rate = (clock_hz / Int(built.pace.period)).with_commas()
   "Program  {built.rom.size.with_commas()} bytes, run for {built.frames.with_noun("frame", "frames")} ({seconds} s)\n"
-    + "Loop     {built.pace.period} cycles on every path ({rate} Hz), with {built.cues.size} x {built.pace.gap} for drawing\n"
+    + "Loop     {built.pace.period} cycles on every path ({rate} Hz), with {built.notes.size} x {built.pace.gap} for drawing\n"
 }
 
 fn pitch_summary(heard: [Heard]) -> Text {
-  measured = heard.filter_map(note => note.cents().map(cents => (note, cents)))
+  measured = heard.filter_map(each => each.cents().map(cents => (each, cents)))
   var text = "Pitch    {measured.size.with_noun("note", "notes")} measured"
   if measured.size < heard.size {
     text.add(", {heard.size - measured.size} too short to measure")
   }
 
   if measured.max_by(((_, cents)) => cents.abs()) is some((worst, cents)) {
-    text.add(", the worst {signed(cents)} cents ({worst.cue.note.name} in {worst.voice})")
+    text.add(", the worst {signed(cents)} cents ({worst.note.name} in {worst.voice})")
   }
 
   text + "\n"
@@ -55,7 +59,7 @@ fn pitch_summary(heard: [Heard]) -> Text {
 fn pitch_table(heard: [Heard]) -> Text {
   var rows: List<List<Text>> = [["voice", "step", "note", "wanted Hz", "measured Hz", "cents"]]
   for each in heard {
-    note = each.cue.note
+    note = each.note
     rows.push([
       each.voice,
       "{note.start}",

@@ -2,22 +2,6 @@ fn cues_of(notes: Str, pulse: Int = 50, period: u16 = 200) -> List<Cue> {
   cues(tune.parse("voice v {pulse}\nv {notes}").voices[0], 150, period)
 }
 
-test "a short tune, worked by hand" {
-  // There are 24,000 passes a second, and 2,400 in a step. 440 / 24,000 * 65,536 is 1,201.49.
-  expect tones(cues_of(". A4 - A5")) == [
-    Tone { step: 0, width: 0, passes: 2400 },
-    Tone { step: 1201, width: 32_768, passes: 4500 },
-    Tone { step: 0, width: 0, passes: 300 },
-    Tone { step: 2403, width: 32_768, passes: 2100 },
-    Tone { step: 0, width: 0, passes: 65_535 },
-  ]
-}
-
-test "a note that's too long for the timer is split" {
-  expect tones(cues_of("A4" + " -".repeat(29))).map(tone => (tone.step, tone.passes))
-    == [(1201, 65_535), (1201, 6165), (0, 65_535)]
-}
-
 test "a pulse is never narrower than a step" {
   expect cues_of("A1 A7", pulse: 1).map(cue => cue.width) == [655, 9612]
 }
@@ -81,24 +65,4 @@ test "a note is accepted just if it's from C0 to C#9, however it's spelled" {
     found = cues_of("{letter}{accidental}{octave}", period: 64) catch _ { List<Cue>() }
     expect found.size == if 0 <= 12 * octave + above_c + shift <= 12 * 9 + 1 { 1 } else { 0 }
   }
-}
-
-test "a rest of any length moves the counter as near to a distance as it can" (distance: u16) {
-  for passes in 0..65_536 {
-    // It can only move by multiples of the lowest bit in its length.
-    grain = if passes == 0 { 65_536 } else { passes & -passes }
-    miss = i16.wrap(step_toward(distance, u16(passes)) * passes - distance)
-    expect 2 * Int(miss).abs() <= grain
-  }
-}
-
-test "a rest takes the counter to the next note's phase, in the same tones" (phase: u16) {
-  // The rest is too long for one tone.
-  var played = cues_of("A4" + " .".repeat(23) + " A5", period: 166)
-  as_written = tones(played)
-  played[1].phase = phase
-  steered = tones(played)
-  expect steered.map(tone => (tone.width, tone.passes))
-    == as_written.map(tone => (tone.width, tone.passes))
-  expect u16.wrap(steered[..3].sum(tone => Int(tone.step) * tone.passes) + steered[3].step) == phase
 }

@@ -2,7 +2,7 @@
 // of its counter, and then a gap that belongs to the drawing.
 import ./block { Block, fork, straight }
 import ./isa { Op, Register }
-import ./score { Tone }
+import ./steering { Tone }
 import ./timing { Pace }
 
 // The shortest gap holds the longest run of drawing code that can't be cut, and a swap.

@@ -3,10 +3,12 @@ import random { Rng }
 import server/scenarios
 import ../command { printed, run_show, with_tool }
 import ../ear
+import ../phasing
 import ../program
 import ../recording { record, signals_of }
 import ../score
 import ../sound_loop { Gap }
+import ../steering
 import ../tune { Note, Tempo, Tune, Voice }
 
 // The same tune, with the other voices resting.
@@ -224,7 +226,7 @@ fn any_unison(edit rng: Rng, round_rest: Int?) -> (Stage, Tune) {
 // The pitch that a note's counter gives it.
 fn played_hz(song: Tune, gap: Gap, voice: Int) -> F64 {
   built = program.build(song, [], gap)
-  score.hz_of(built.cues[voice][1].step, built.pace.period)
+  score.hz_of(built.notes[voice][1].cue.step, built.pace.period)
 }
 
 fn expect_unison_strong(stage: Stage, song: Tune) {
@@ -264,7 +266,7 @@ fn expect_notes_whole(stage: Stage, song: Tune) -> Int {
   for voice, part in song.voices {
     var levels = List.filled(signals.size / stage.voices, false)
     for index, cue in score.cues(part, song.tempo, built.pace.period) {
-      given = built.cues[voice][index]
+      given = built.notes[voice][index]
       for pass in given.onset()..cue.end {
         levels[pass] = (given.phase + (pass - cue.start) * cue.step) % 65_536 < cue.width
       }
@@ -278,7 +280,11 @@ fn expect_notes_whole(stage: Stage, song: Tune) -> Int {
   }
 
   // Each tone takes 8 bytes, and each voice's code 47.
-  tones = song.voices.sum(part => score.tones(score.cues(part, song.tempo, built.pace.period)).size)
+  tones = song.voices.sum(part => {
+    alone = phasing.align([score.cues(part, song.tempo, built.pace.period)], built.pace.period)
+    steering.tones(alone[0]).size
+  })
+
   expect built.rom.size == 68 + 8 * tones + 47 * stage.voices + 5
   clipped
 }
@@ -387,8 +393,8 @@ test "a bass that joins two higher notes serves the one that's weakest beside it
 test "a note that meets no other begins as it would alone, though the one before was moved" {
   // The rests have an odd number of passes, so they can reach any phase.
   song = tune.parse("tempo 123\nvoice a 50\nvoice b 25\na E5 C5 F#5\nb F4 C5 C4")
-  together = program.build(song, [], 39).cues[1]
-  alone = program.build(solo(song, 1), [], 39).cues[1]
+  together = program.build(song, [], 39).notes[1]
+  alone = program.build(solo(song, 1), [], 39).notes[1]
   expect together[1].phase != alone[1].phase
   expect (together[0], together[2]) == (alone[0], alone[2])
 }

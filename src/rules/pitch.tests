@@ -95,8 +95,10 @@ test "a note is measured at the pitch that its counter gives" (
 
   built = program.build(tune.parse(text), [], gap)
   outcome = record(built).outcome
-  for voice, cues in built.cues {
-    for index, cue in cues {
+  for voice, own in built.notes {
+    for index, note in own {
+      cue = note.cue
+
       // The first and last waves can each begin up to a pass late, and those at the ends are lost.
       exact = score.hz_of(cue.step, built.pace.period)
       passes = cue.end - cue.start - 2 * (65_536 / Int(cue.step) + 2)
