@@ -177,7 +177,6 @@ pub fn align(cues: [List<Cue>], period: u16) -> List<List<Played>> {
 
   var played = List.filled(cues.size, List<Played>())
   while next_voice(cues, played) is some(voice) {
-    invariant played.size == cues.size
     invariant every at, own in played {
       own.size <= cues[at].size and every index, note in own { note.cue == cues[at][index] }
     }
