@@ -1,14 +1,21 @@
 # One-Bit Beeper Band
 
-An invented pocket computer with no sound chip. It plays up to four voices through one on-off
-speaker, and draws on its screen in the gaps between their updates. You give this tool a tune and
-a list of drawing jobs. It builds a byte program, runs it on a cycle-counted processor, and saves
-what was heard and seen.
+This tool puts on a show on an invented pocket computer that has no sound chip. The computer plays
+up to four voices through one on-off speaker, and draws on its screen in the gaps between their
+updates. Drawing may finish late, but it never changes a note's pitch.
+
+You give the tool a tune, and a list of drawing jobs with deadlines. It builds a program for the
+computer, called a cartridge, and runs that cycle by cycle. Then it saves what was heard and seen,
+and tells you how true the notes were and which jobs were late.
+
+## Running it
+
+From the project's folder, build the tool and play the example:
 
     stet build
     tmp/main examples/pedlars.tune examples/stage.jobs --out tmp/show
 
-prints
+The second command prints this summary:
 
     Program  14,214 bytes, run for 640 frames (12.80 s)
     Loop     192 cycles on every path (25,000 Hz), with 3 x 39 for drawing
@@ -17,7 +24,10 @@ prints
     Late     flash (line 179) lacked 51,328 cycles: due in frame 311, done in frame 312
     Late     unflash (line 180) lacked 51,328 cycles: due in frame 319, done in frame 320
 
-| It saves | Which holds |
+Pitch errors are in cents, which are hundredths of a semitone. The command also saves five files in
+tmp/show.
+
+| File | What it holds |
 |-|-|
 | sound.wav | The speaker's sound |
 | frames.gif | The frames, at four times their size |
@@ -33,11 +43,12 @@ also makes the jobs' code larger.
 
 `--tempo BEATS` plays the same show faster or slower, as described under "Another tempo".
 
-It exits with 0 even if jobs are late, with 1 for a mistake in the inputs, and with 2 for a wrong
-option or a file that it can't read or write. Nothing is saved after a mistake. The output folder is
-made if it's missing. Earlier outputs are replaced, but an input never is.
+The tool exits with 0 even if jobs are late, with 1 for a mistake in the inputs, and with 2 for a
+wrong option or a file that it can't read or write. Nothing is saved after a mistake. The output
+folder is made if it's missing. Earlier outputs are replaced, but an input never is.
 
 ## A tune
+
 In a tune and in a list of jobs, a `;` begins a comment. A line may end with LF, CR LF or CR alone,
 in any mix, and each counts as one line in line numbers.
 
@@ -92,6 +103,8 @@ There are three more limits:
 
 ## Jobs
 
+A list of jobs has bitmaps, and jobs that each draw a box, a line, a sprite or a stamp.
+
     bitmap ball
       .##.
       ####
@@ -116,6 +129,8 @@ its next row once it's again the most urgent. Each pause costs a gap, and anothe
 code in the cartridge, but not of its bitmap.
 
 ## Jobs that repeat
+
+One line can stand for many jobs, such as the steps of a bouncing ball.
 
     job ball from 0 by 1 sprite flip ball 4 20 every 1 times 640 move 3 -2 bounce 0 11 128 45 erase then squashed
 
@@ -162,94 +177,63 @@ the tune's own.
 
 ## The computer
 
-It runs at 4.8 MHz, with 32 registers of 16 bits, 18 instructions (src/isa.stet) and a cartridge of
-64 KiB, which holds about 4,000 notes, several hundred jobs, or about 5,400 rounds and erasers. Its
-screen is 128 by 64 pixels, and shows 50 frames a second, numbered from 0. A tune and every deadline
-must come by frame 65,535. A program that doesn't fit, with the code for its pauses, is refused.
+The computer runs at 4.8 MHz, with 32 registers of 16 bits and 18 instructions (src/isa.stet). Its
+cartridge of 64 KiB holds about 4,000 notes, several hundred jobs, or about 5,400 rounds and
+erasers. A program that doesn't fit, with the code for its pauses, is refused. The screen is 128 by
+64 pixels, and shows 50 frames a second, numbered from 0. A tune and every deadline must come by
+frame 65,535.
 
-The voices take turns with the speaker. In its turn, a voice spends 25 cycles on stepping its
-counter, setting the speaker and perhaps loading its next note, and then swaps to the drawing for
-one gap. In a rest, the speaker stays off, and the counter moves to where the next note should
-begin. Each job is compiled to real loops and branches, which are cut into pieces that fill a gap
-exactly. The quicker arm of every branch is padded to match the slower. So every row's length is
-known, and the pauses are planned before the program runs.
+The voices take turns with the speaker, and one turn each is a pass of the sound loop. In its turn,
+a voice spends 25 cycles on stepping its counter, setting the speaker and perhaps loading its next
+note, and then swaps to the drawing for one gap. In a rest, the speaker stays off, and the counter
+moves to where the next note should begin.
+
+Each job is compiled to real loops and branches, which are cut into pieces that fill a gap exactly.
+The quicker arm of every branch is padded to match the slower. So every row's length is known, and
+the tool makes a schedule of the jobs and their pauses before the program runs.
 
 A round or an eraser is a 3-byte call of a subroutine, which loads its frame, job, place, bitmap and
 rows from the next 9 bytes of a table. Like the notes and the bitmaps, that table isn't in
 program.txt.
 
-## What's proved, checked and tested
+## What's proved and what's only tested
 
-Before a program runs, a timing check follows its bytes. That the tool's own programs pass is
-**checked on every run**, and so is that every job finishes. The proofs refer to src/machine.stet, a
-plain definition of what a cartridge's bytes do, which takes each instruction's encoding and cost
-from src/isa.stet. For any bytes that pass the check, it's **proved** that:
+A **proved** rule holds for every input. A **checked** one is tested by the tool itself on every
+run. A **tested** one has only been tried, mostly against plain models on generated inputs, and so
+has anything that isn't listed. The proofs take what a cartridge's bytes mean from src/machine.stet
+and src/isa.stet.
 
-- The computer does what those bytes say. It sets the speaker, paints and finishes jobs just as the
-  plain machine would, at the same cycles. That program.bin holds the bytes that were run, and how
-  the speaker and the screen respond, are only tested.
-- Every pass of the sound loop ends, and takes exactly the same number of cycles, whichever way its
-  branches go. So does every gap.
-- Drawing never changes the sound. Two cartridges set the speaker the same way at the same cycles,
-  pass after pass, whatever they draw, if they have the same gaps and sound loop, and their voices
-  start alike and load the same notes. That the tool's cartridges for one tune and `--gap` meet
-  those conditions, whatever the jobs, is only tested.
-- A job's recorded finish is a cycle at which the cartridge signaled that it was done. It's called
-  late exactly when that's after its deadline, and then the cycles it lacked are just those that
-  the processor spent drawing in between, and at least one. That a job signals only once, after its
-  last pixel, and putting these numbers into the report's lines, are only tested.
+| The computer | |
+|-|-|
+| Checked | The tool's cartridges pass a timing check of their bytes, and every job finishes. |
+| **Proved** | In a cartridge that passes, every pass of the sound loop takes exactly the same number of cycles, whichever way its branches go. So does every gap. |
+| **Proved** | The computer sets the speaker, paints and finishes jobs just as and when such a cartridge's bytes say. Each instruction has just one spelling in bytes. |
+| Tested | The speaker and the screen respond rightly. Running the saved program.bin gives the saved sound, frames and report, and the listing has its code. |
+| Tested | The inputs and options are read rightly, and each mistake is named. |
 
-These are **proved** too:
+| The sound | |
+|-|-|
+| **Proved** | Two cartridges that pass set the speaker alike whatever they draw, if they have the same gaps and sound loop, and their voices start alike and load the same notes. |
+| Tested | The tool's cartridges for one tune and `--gap` meet those conditions, so the sound is the same whatever is drawn. |
+| **Proved** | Choosing where a note's wave begins leaves its pitch, pulse, start and end in the score as they were. |
+| Tested | The cartridge plays that score at the nearest pitches that it can, and on time but for the rare unison above. A lone note is heard at its reported pitch. |
+| Tested | Unisons, and notes on overtones up to the 24th, are as strong as "Notes that meet" says, apart from the thump with which a low note begins. They take no more bytes. |
 
-- Every instruction reads back from its bytes, and has no other spelling.
-- Choosing where each note's wave begins leaves its pitch, pulse, start and end in the score as they
-  were. That the cartridge plays that score is only tested.
-- The schedule has each row of each job exactly once, from top to bottom, and keeps jobs whose
-  rectangles overlap in order. In it, a job that may begin never waits for more than one row, or one
-  line, of less urgent ones. That it never begins a job early or leaves the drawing idle while one
-  waits is only tested, and so is that a shape stays inside its rectangle.
-- A repeating job becomes the right number of rounds and erasers, in order, each with the rectangle
-  and the frames that the rules give it. If it bounces, none of those rectangles is ever outside its
-  area. Their names, inks and bitmaps, and which way a line slopes, are only tested.
-- With `--tempo`, each job, round and eraser gets a `from` less than a frame before its place in the
-  music, and a `by` less than a frame after. At the tune's own tempo, it's left as it was. Rounding
-  keeps the order of the `from`s, which decides what's painted over what. Jobs that don't overlap
-  may still be drawn in another order. That the notes are really played at the new tempo, that the
-  shapes stay the same, and that a tune that's now too long is refused, are only tested.
-- The searches for a round that's off the screen, and for a job or a round that's due too late at
-  either tempo, find one exactly when there is one, and give its job's first such round. The wording
-  of the refusals is only tested.
+| The drawing | |
+|-|-|
+| **Proved** | The schedule has each row of each job once, from top to bottom, and keeps overlapping rectangles in order. In it, a job that may begin waits for at most one row, or one line, of less urgent ones. |
+| Tested | The schedule is given each job's real frames, order, rectangle, rows and timing, and works out its urgency rightly. It takes the most urgent first, never early or after idling, and pauses only for a more urgent one. |
+| Tested | The cartridge follows the schedule. Each job paints the right pixels once each, and then signals once that it's done. The final picture is as if none were hurried. |
+| **Proved** | A job's finish is a cycle at which it signaled. It's late exactly when that's after its deadline, and then it lacked just the cycles spent drawing in between, which are at least one. |
+| Tested | The summary and the report give those numbers. |
 
-What joins those parts is only tested: passing the options on, giving the schedule each job's real
-frames, order, rectangle and rows, and building a cartridge that follows the schedule. So is working
-out how urgent a job is, the gap in which it may begin, and how long its rows take.
+| Repeats and tempo | |
+|-|-|
+| **Proved** | A repeating job has the right rounds and erasers, in order, each with the right rectangle and frames. If it bounces, they all stay in its area. |
+| Tested | They have the right names, and paint what they would if written by hand. Each, and each pause, takes 12 bytes and at most three more gaps. |
+| **Proved** | With `--tempo`, each job's `from` is less than a frame before its place in the music, and its `by` less than a frame after. Rounding keeps the order of the `from`s, and at the tune's own tempo it changes no job. |
+| Tested | At another tempo, the final picture is the same, the sound is that of a file with that tempo, and a tune that's now too long is refused. At the tune's own, no byte changes. |
+| **Proved** | The searches for a round that's off the screen, and for a job or a round that's due too late at either tempo, find one exactly when there is one, and give its job's first. |
 
-The rest is only **tested**, mostly against plain models on generated inputs. Those include backlogs
-of 20 to 30 jobs, up to the size of the screen, that overlap, run late and outlast the tune, lists
-of 40 in which jobs pause, some of them several times, and lists in which rounds, erasers and other
-jobs pause and run late together.
-
-- Each job paints the right pixels, once each, in the gaps that were planned for it, with the most
-  urgent first, and the final picture is as if none had been hurried or paused.
-- A job pauses only for a strictly more urgent one, and the cartridge paints at most one row, or one
-  line, of less urgent jobs while that one waits.
-- A repeating job paints what its rounds and erasers would if written by hand, and leaves the same
-  picture. Each of them, and each pause, takes 12 bytes and at most three more gaps.
-- The sound is the same, sample for sample, whatever is drawn and however often it pauses or
-  repeats.
-- At another tempo, the final picture is the same, and the sound is that of a file with that tempo,
-  sample for sample. At the tune's own, the examples' summaries and files are the same, byte for
-  byte.
-- Every note gets the nearest pitch that its counter allows, and starts and stops on time, though in
-  a rare unison it can start one pass late (see "Notes that meet"). Played alone, it's heard at its reported
-  pitch, and no lower tone is louder.
-- In the mixed sound, a doubled note is at least as strong as any of its voices alone, as they come
-  and go. A note on an overtone, up to the 24th, starts out at least half as strong, leaving out the
-  thump with which a low note begins. So does one that comes in on the overtones of several. None of
-  that changes the program's size.
-- When the saved program.bin is run again from its bytes, it gives the report's late jobs and
-  measured pitches, the WAV's samples and every pixel of every frame of the GIF. The listing has
-  its code.
-- Every line of a tune or a list of jobs is read, with its number, however the lines end, and every
-  spelling of a note is accepted just if it's in range. Beyond that, reading them and refusing them
-  are only tested on fixed inputs.
+`stet prove` checks the proofs, and `stet test --scripts` runs the tests. The tests of each rule are
+in src/rules, those of a module are beside it, and the scripts in test/ run the built tool.
